@@ -1,0 +1,61 @@
+// A process's real requests and grants, and the view of them that an investigation freezes.
+import ./request { ProcessId, Request, RequestNumber }
+
+// All that an investigation needs to know about one process.
+pub data View {
+  // Its latest request. Before the first, this is one that needs nothing.
+  request: Request = Request(0, 0, Set()),
+  // The latest request that it has granted to each waiter, whether or not the grant has arrived.
+  granted: Map<ProcessId, RequestNumber> = Map(),
+}
+
+// A grant of a later request stands for the earlier ones too, since the waiter got past those.
+pub fn View.has_granted(self, waiter: ProcessId, number: RequestNumber) -> Bool {
+  @granted.get(waiter) is some(latest) and latest >= number
+}
+
+pub fn View.awaited(self) -> List<ProcessId> {
+  if @request.is_met() { [] } else { @request.pending.keys() }
+}
+
+pub type Process {
+  pub readonly view: View = View {},
+  heard: Map<ProcessId, RequestNumber> = Map(),  // The latest request from each waiter.
+}
+
+pub fn Process.new() -> Process { Process {} }
+
+// A blocked process can neither ask nor grant. That's what makes a deadlock last.
+pub fn Process.is_blocked(self) -> Bool { not @view.request.is_met() }
+
+pub fn Process.ask(edit self, needed: Size, helpers: Set<ProcessId>) -> RequestNumber {
+  require not @is_blocked(), needed <= helpers.size
+  claim result == @view.request.number and result > old @view.request.number
+
+  @view.request = Request(@view.request.number + 1, needed, helpers)
+  @view.request.number
+}
+
+pub fn Process.has_heard(self, waiter: ProcessId, number: RequestNumber) -> Bool {
+  @heard.get(waiter) is some(latest) and latest >= number
+}
+
+pub fn Process.receive_request(edit self, waiter: ProcessId, number: RequestNumber) {
+  if not @has_heard(waiter, number) { @heard[waiter] = number }
+}
+
+pub fn Process.grant(edit self, waiter: ProcessId, number: RequestNumber) {
+  require not @is_blocked(), @has_heard(waiter, number)
+
+  // A grant is on record from the moment that it's sent, and no later grant erases it.
+  claim @view.has_granted(waiter, number)
+  claim every other, latest in old @view.granted { @view.has_granted(other, latest) }
+
+  if not @view.has_granted(waiter, number) { @view.granted[waiter] = number }
+}
+
+pub fn Process.receive_grant(edit self, helper: ProcessId, number: RequestNumber) {
+  claim if number != old @view.request.number { identical(self, old self) }
+
+  if number == @view.request.number { @view.request.count_grant(helper) }
+}
