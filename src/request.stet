@@ -1,7 +1,7 @@
 // A request for some of several helpers' replies, and the count of those that have granted it.
 // Real grants and pretend ones are counted by the same rule.
 
-pub type ProcessId = distinct Size
+pub type ProcessId = distinct Int
 
 // Each process numbers its requests from 1, so that a late grant can't count for a newer request.
 pub type RequestNumber = Size

@@ -1,0 +1,100 @@
+import random { Rng }
+import ./cast { a, waiting }
+import ./model { Stuck, Wait }
+
+// An investigation by the first process, where a test chooses what's delivered.
+type Bench { participants: List<Participant>, in_flight: List<Signal> }
+
+fn Bench.new(waits: [Wait]) -> Bench {
+  var participants = List.filled_by(waits.size, id => {
+    view = waiting(waits[id].needed, waits[id].helpers.map(helper => ProcessId(helper)))
+    Participant(ProcessId(id), a, view)
+  })
+
+  in_flight = participants[0].start()
+  Bench { participants, in_flight }
+}
+
+fn Bench.verdict(self) -> Verdict? { @participants[0].verdict() }
+
+// Delivers all but `lost` in a random order, with repeats. Returns what it delivered.
+fn Bench.run(edit self, edit rng: Rng, lost: Signal? = none) -> Set<Signal> {
+  var delivered = Set<Signal>()
+  while not @in_flight.is_empty() {
+    signal = @in_flight.swap_remove(rng.below(@in_flight.size))
+    if signal == lost { continue }
+    if rng.chance(0.3) { @in_flight.push(signal) }
+    @in_flight.append(@participants[Int(signal.recipient())].receive(signal))
+    delivered.add(signal)
+    if @verdict() is not none { expect @participants.all(each => each.unanswered.is_empty()) }
+  }
+
+  delivered
+}
+
+// Every request that can be made of these helpers, and no request at all.
+fn possible_waits(candidates: [Int]) -> List<Wait> {
+  var waits: List<Wait> = [Wait {}]
+  for chosen in 1..(1 << candidates.size) {
+    var helpers = List<Int>()
+    for at, candidate in candidates {
+      if (chosen >> at) & 1 == 1 { helpers.push(candidate) }
+    }
+
+    for needed in 1..=helpers.size { waits.push(Wait { needed, helpers }) }
+  }
+
+  waits
+}
+
+fn check_against_model(waits: [Wait], edit rng: Rng) {
+  var bench = Bench(waits)
+  _ = bench.run(edit rng)
+  verdict = bench.verdict() else panic("no verdict")
+  found = verdict.map((id, finding) => {
+    (Int(id), Stuck { short: finding.shortfall(), lost: finding.lost })
+  })
+
+  reached = model.reached(waits, 0)
+  expect Map.of_pairs(found) == model.deadlocked(waits).filter((id, _) => reached.has(id))
+}
+
+test "the verdict is right for every way that four processes can wait for each other" {
+  var rng = random.new(1)
+  first = each(possible_waits([1, 2, 3]))
+  for second in possible_waits([0, 2, 3]) {
+    for third in possible_waits([0, 1, 3]) {
+      for fourth in possible_waits([0, 1, 2]) {
+        check_against_model([first, second, third, fourth], edit rng)
+      }
+    }
+  }
+}
+
+test "and for three that may also wait for themselves" {
+  var rng = random.new(2)
+  waits = possible_waits([0, 1, 2])
+  first = each(waits)
+  for second in waits {
+    for third in waits { check_against_model([first, second, third], edit rng) }
+  }
+}
+
+test "whichever probe or reply is missing, there's no verdict until it comes" (seed: u32) {
+  waits = [
+    Wait { needed: 2, helpers: [1, 2, 3] },
+    Wait { needed: 2, helpers: [0, 2] },
+    Wait { needed: 1, helpers: [1] },
+    Wait {},
+  ]
+
+  var rng = random.new(seed), complete = Bench(waits)
+  for signal in complete.run(edit rng) {
+    var bench = Bench(waits)
+    _ = bench.run(edit rng, lost: signal)
+    expect bench.verdict() is none
+    bench.in_flight.push(signal)
+    _ = bench.run(edit rng)
+    expect bench.verdict()?.size == 3 and bench.verdict() == complete.verdict()
+  }
+}
