@@ -10,13 +10,6 @@ import ./tally { Finding, Probe, Tally }
 
 pub type Signal = probe(Probe) | reply(Probe)
 
-pub fn Signal.sender(self) -> ProcessId {
-  match self {
-    :probe(probe) => probe.from
-    :reply(probe) => probe.to
-  }
-}
-
 pub fn Signal.recipient(self) -> ProcessId {
   match self {
     :probe(probe) => probe.to

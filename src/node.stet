@@ -1,0 +1,129 @@
+// The rules that each node follows. A node knows only its own state and the packets that reach it,
+// and each rule returns the packets to send.
+//
+// Any packet may be lost, repeated or overtaken. So a message is resent until its receipt comes
+// back, and receiving one twice changes nothing.
+import ./participant { Participant, Signal, Verdict }
+import ./process { Process }
+import ./request { ProcessId, RequestNumber }
+
+pub data InvestigationId { initiator: ProcessId, number: Size }
+
+pub type Body = request(RequestNumber) | grant(RequestNumber) | signal(InvestigationId, Signal)
+pub data Message { from: ProcessId, to: ProcessId, body: Body }
+pub type Packet = message(Message) | receipt(Message)
+
+pub fn Packet.sender(self) -> ProcessId {
+  match self {
+    :message(message) => message.from
+    :receipt(message) => message.to
+  }
+}
+
+pub fn Packet.recipient(self) -> ProcessId {
+  match self {
+    :message(message) => message.to
+    :receipt(message) => message.from
+  }
+}
+
+pub type Node {
+  pub readonly id: ProcessId,
+  pub readonly process: Process = Process(),
+  // Finished investigations are kept, so that a late repeat of a probe can't start one again.
+  pub readonly investigations: Map<InvestigationId, Participant> = Map(),
+  pub readonly investigations_started: Size = 0,
+  unconfirmed: Set<Message> = Set(),
+}
+
+pub fn Node.new(id: ProcessId) -> Node { Node { id } }
+
+pub fn Node.ask(edit self, needed: Size, helpers: Set<ProcessId>) -> List<Packet> {
+  number = @process.ask(needed, helpers)
+  @send(helpers.map(to => Message { from: @id, to, body: :request(number) }))
+}
+
+pub fn Node.grant(edit self, waiter: ProcessId, number: RequestNumber) -> List<Packet> {
+  @process.grant(waiter, number)
+  @send([Message { from: @id, to: waiter, body: :grant(number) }])
+}
+
+pub fn Node.investigate(edit self) -> (InvestigationId, List<Packet>) {
+  // Each investigation gets an id of its own, and starting it leaves the others alone.
+  claim @investigations_started == old @investigations_started + 1
+  claim result.0.initiator == @id and result.0.number == @investigations_started
+  claim every other: InvestigationId {
+    other == result.0 or identical(@investigations.get(other), (old @investigations).get(other))
+  }
+
+  @investigations_started += 1
+  investigation = InvestigationId { initiator: @id, number: @investigations_started }
+  @join(investigation)
+  signals = @investigations[investigation].start()
+  (investigation, @send_signals(investigation, signals))
+}
+
+pub fn Node.receive(edit self, packet: Packet) -> List<Packet> {
+  require packet.recipient() == @id
+
+  // A packet changes no investigation but the one that it names.
+  claim every other: InvestigationId {
+    is_part_of(packet, other)
+      or identical(@investigations.get(other), (old @investigations).get(other))
+  }
+
+  match packet {
+    :message(message) => @handle(message) + [:receipt(message)]
+    :receipt(message) => {
+      @unconfirmed.swap_remove(message)
+      []
+    }
+  }
+}
+
+spec fn is_part_of(packet: Packet, investigation: InvestigationId) -> Bool {
+  packet is :message(message) and message.body is :signal(named, _) and named == investigation
+}
+
+// Whatever carries a node's messages asks this a while after each one that it sends.
+pub fn Node.should_resend(self, message: Message) -> Bool { @unconfirmed.has(message) }
+
+pub fn Node.verdict(self, investigation: InvestigationId) -> Verdict? {
+  (try @investigations.get(investigation)).verdict()
+}
+
+// The processes that owe this node a reply in an investigation that it has joined.
+pub fn Node.unheard_from(self, investigation: InvestigationId) -> Set<ProcessId> {
+  Set.of(@investigations[investigation].unanswered.map(probe => probe.to))
+}
+
+fn Node.handle(edit self, message: Message) -> List<Packet> {
+  match message.body {
+    :request(number) => @process.receive_request(message.from, number)
+    :grant(number) => @process.receive_grant(message.from, number)
+    :signal(investigation, signal) => {
+      @join(investigation)
+      signals = @investigations[investigation].receive(signal)
+      return @send_signals(investigation, signals)
+    }
+  }
+
+  []
+}
+
+// A node freezes its view when it first hears of an investigation, and its process carries on.
+fn Node.join(edit self, investigation: InvestigationId) {
+  if @investigations.has(investigation) { return }
+  @investigations[investigation] = Participant(@id, investigation.initiator, @process.view)
+}
+
+fn Node.send_signals(edit self, investigation: InvestigationId, signals: [Signal]) -> List<Packet> {
+  @send(signals.map(signal => {
+    Message { from: @id, to: signal.recipient(), body: :signal(investigation, signal) }
+  }))
+}
+
+fn Node.send(edit self, messages: [Message]) -> List<Packet> {
+  @unconfirmed.extend(messages)
+  messages.map(message => :message(message))
+}
