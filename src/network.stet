@@ -1,0 +1,98 @@
+// A simulated network that delays, reorders, loses and repeats packets, and keeps the senders'
+// resend timers. The same seed always gives the same run.
+import random { Rng }
+import ./node { Message, Packet }
+import ./request { ProcessId }
+
+const max_latency = 10
+const resend_after = 2 * max_latency + 1  // Just longer than the slowest round trip.
+const max_repeat_latency = 100  // A repeat may come long after the original was dealt with.
+
+pub type Percent = Int where 0 <= it <= 100
+pub type Ticks = Int where it >= 0
+pub type Time = i128  // This is wide enough to add up any script's Ticks.
+
+pub data Conditions { seed: Int = 1, loss: Percent = 0, repeat: Percent = 0 }
+
+pub type Event = arrival(Packet) | timer(Message)
+
+type Scheduled { at: Time, order: Size, event: Event }
+
+fn is_earlier(one: Scheduled, other: Scheduled) -> Bool {
+  (one.at, one.order) < (other.at, other.order)
+}
+
+// A link carries packets both ways.
+type Link { low: ProcessId, high: ProcessId }
+
+fn Link.new(one: ProcessId, other: ProcessId) -> Link {
+  Link { low: min(one, other), high: max(one, other) }
+}
+
+pub type Network {
+  conditions: Conditions,
+  rng: Rng,
+  pub readonly now: Time = 0,
+  queue: Heap<Scheduled> = Heap(),
+  scheduled_count: Size = 0,
+  // Each cut link, with the messages whose timers are stopped until it heals. Resending those would
+  // be in vain, and so the queue runs empty exactly when nothing more can get through.
+  cuts: Map<Link, List<Message>> = Map(),
+}
+
+pub fn Network.new(conditions: Conditions) -> Network {
+  Network { conditions, rng: random.new(conditions.seed) }
+}
+
+pub fn Network.send(edit self, packet: Packet) {
+  link = Link(packet.sender(), packet.recipient())
+  if packet is :message(message) { @arrange_resend(message, link) }
+  if @cuts.has(link) or @happens(@conditions.loss) { return }
+
+  @schedule(@rng.between(1, max_latency), :arrival(packet))
+  if @happens(@conditions.repeat) {
+    @schedule(@rng.between(1, max_repeat_latency), :arrival(packet))
+  }
+}
+
+pub fn Network.set_timer(edit self, message: Message, delay: Ticks) {
+  @schedule(delay, :timer(message))
+}
+
+pub fn Network.cut(edit self, one: ProcessId, other: ProcessId) {
+  link = Link(one, other)
+  if not @cuts.has(link) { @cuts[link] = [] }
+}
+
+pub fn Network.heal(edit self, one: ProcessId, other: ProcessId) {
+  stopped = @cuts.swap_remove(Link(one, other)) else return
+  for message in stopped { @set_timer(message, 0) }
+}
+
+// Moves the clock to the next event and returns it. If the deadline comes first, the clock stops
+// there.
+pub fn Network.advance(edit self, deadline: Time? = none) -> Event? {
+  if deadline is some(limit) and not (@queue.peek() is some(first) and first.at <= limit) {
+    @now = limit
+    return none
+  }
+
+  next = try @queue.pop(is_earlier)
+  @now = next.at
+  next.event
+}
+
+fn Network.arrange_resend(edit self, message: Message, link: Link) {
+  if edit @cuts.get(link) is some(stopped) {
+    stopped.push(message)
+  } else if @conditions.loss < 100 {  // Total loss is like a cut that never heals.
+    @set_timer(message, resend_after)
+  }
+}
+
+fn Network.happens(edit self, chance: Percent) -> Bool { @rng.below(100) < chance }
+
+fn Network.schedule(edit self, delay: Ticks, event: Event) {
+  @queue.push(Scheduled { at: @now + delay, order: @scheduled_count, event }, is_earlier)
+  @scheduled_count += 1
+}
