@@ -1,0 +1,116 @@
+// Reads a script of requests, grants and investigations. README.md describes the language.
+import unicode
+import ./network { Ticks }
+import ./request { ProcessId }
+
+pub type Action =
+  | request(waiter: ProcessId, needed: Size, helpers: Set<ProcessId>)
+  | grant(helper: ProcessId, waiter: ProcessId, delay: Ticks)
+  | investigate(initiator: ProcessId)
+  | wait(ticks: Ticks?)  // With none, until nothing more can be delivered.
+  | cut(ProcessId, ProcessId)
+  | heal(ProcessId, ProcessId)
+
+pub data Step { line_number: Size, action: Action }
+
+// A process's id is the position of its name.
+pub data Script { names: Set<Text> = Set(), steps: List<Step> = [] }
+
+pub fn Script.name(self, id: ProcessId) -> Str { @names.key_at(Int(id)) }
+
+pub data ScriptError { line_number: Size, message: Text }
+
+type Mistake { message: Text }
+
+table Keyword | form: Str {
+  request     | "request WAITER COUNT of HELPER..."
+  grant       | "grant HELPER to WAITER [delay TICKS]"
+  investigate | "investigate PROCESS"
+  wait        | "wait [TICKS]"
+  cut         | "cut PROCESS PROCESS"
+  heal        | "heal PROCESS PROCESS"
+}
+
+pub fn parse(text: Str) -> Script {
+  var names = Set<Text>(), steps = List<Step>()
+  for index, line in text.lines() {
+    line_number = index + 1
+    words = line.cut('#').0.words().list()
+    if words.is_empty() { continue }
+    action = parse_action(words[0], words[1..], edit names) catch mistake {
+      fail ScriptError { line_number, message: mistake.message }
+    }
+
+    steps.push(Step { line_number, action })
+  }
+
+  Script { names, steps }
+}
+
+fn parse_action(first: Str, rest: [Str], edit names: Set<Text>) -> Action {
+  keyword = Keyword.from_name(first) else {
+    keywords = Keyword.all.map(each => each.name).join(", ")
+    fail Mistake { message: "\"{first}\" isn't one of {keywords}" }
+  }
+
+  match (keyword, rest) {
+    (:request, [waiter, count, "of", _, ..]) => parse_request(waiter, count, rest[3..], edit names)
+    (:grant, [helper, "to", waiter]) => {
+      :grant(identify(helper, edit names), identify(waiter, edit names), 0)
+    }
+    (:grant, [helper, "to", waiter, "delay", ticks]) => {
+      :grant(identify(helper, edit names), identify(waiter, edit names), parse_ticks(ticks))
+    }
+    (:investigate, [initiator]) => :investigate(identify(initiator, edit names))
+    (:wait, []) => :wait(none)
+    (:wait, [ticks]) => :wait(parse_ticks(ticks))
+    (:cut | :heal, [one, other]) if one == other => {
+      fail Mistake { message: "a link joins two different processes" }
+    }
+    (:cut, [one, other]) => :cut(identify(one, edit names), identify(other, edit names))
+    (:heal, [one, other]) => :heal(identify(one, edit names), identify(other, edit names))
+    else => fail Mistake { message: "expected {keyword.form}" }
+  }
+}
+
+fn parse_request(
+  waiter_name: Str,
+  count: Str,
+  helper_names: [Str],
+  edit names: Set<Text>,
+) -> Action {
+  waiter = identify(waiter_name, edit names)
+  var helpers = Set<ProcessId>()
+  for name in helper_names {
+    if not helpers.add(identify(name, edit names)) {
+      fail Mistake { message: "{name} is listed twice, but a helper counts once" }
+    }
+  }
+
+  if count.to_int() is some(needed) and 1 <= needed <= helpers.size {
+    return :request(waiter, needed, helpers)
+  }
+
+  fail Mistake { message: "the count has to be from 1 to {helpers.size}, the number of helpers" }
+}
+
+fn parse_ticks(word: Str) -> Ticks {
+  if word.to_int() is some(ticks) and ticks >= 0 { return ticks }
+  fail Mistake { message: "\"{word}\" isn't a number of ticks" }
+}
+
+// A process exists once it's named. Most punctuation is refused, so that "b, c" can't quietly
+// create a running process called "b,".
+fn identify(name: Str, edit names: Set<Text>) -> ProcessId {
+  if names.position(name) is some(known) { return ProcessId(known) }
+  if not name.char_list().all(is_name_char) {
+    fail Mistake { message: "\"{name}\" isn't a name: use letters, digits, _, - and ." }
+  }
+
+  names.add(name)
+  ProcessId(names.size - 1)
+}
+
+fn is_name_char(char: Char) -> Bool {
+  unicode.is_letter(char) or char is '0'..='9' | '_' | '-' | '.'
+}

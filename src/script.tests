@@ -1,0 +1,52 @@
+import ./cast { a, b, c }
+
+test "each kind of line is read, around comments and blank lines" {
+  script = parse("""
+    # A comment.
+    request web 1 of db-1 café  # Another.
+
+    grant db-1 to web
+    grant café to web delay 40
+    \tinvestigate   web\r
+    wait
+    wait 0
+    cut web café
+    heal café web
+    """)
+
+  expect script.names.keys() == ["web", "db-1", "café"] and script.name(b) == "db-1"
+  expect script.steps.map(step => step.line_number) == [2, 4, 5, 6, 7, 8, 9, 10]
+  expect script.steps.map(step => step.action) == [
+    :request(a, 1, Set.of([b, c])),
+    :grant(b, a, 0),
+    :grant(c, a, 40),
+    :investigate(a),
+    :wait(none),
+    :wait(0),
+    :cut(a, c),
+    :heal(c, a),
+  ]
+}
+
+fn complaint(line: Str) -> Text? {
+  _ = parse(line) catch error { return error.message }
+  none
+}
+
+expect parse("wait\n\nwait a bit") fails ScriptError { line_number: 3, .. }
+expect complaint("request of 1 of to wait") is none
+expect complaint("ask a") == `"ask" isn't one of request, grant, investigate, wait, cut, heal`
+expect complaint("request a 1 of") == "expected request WAITER COUNT of HELPER..."
+expect complaint("grant a b") == "expected grant HELPER to WAITER [delay TICKS]"
+expect complaint("request a 2 of b b") == "b is listed twice, but a helper counts once"
+expect complaint("request a 1 of b, c") == `"b," isn't a name: use letters, digits, _, - and .`
+expect complaint("cut a a") == "a link joins two different processes"
+
+test "numbers are checked" {
+  count = each("0", "3", "-1", "two", "99999999999999999999")
+  expect complaint("request a {count} of b c")
+    == "the count has to be from 1 to 2, the number of helpers"
+
+  ticks = each("-1", "1.5", "99999999999999999999")
+  expect complaint("wait {ticks}") == "\"{ticks}\" isn't a number of ticks"
+}
