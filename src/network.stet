@@ -44,19 +44,17 @@ pub fn Network.new(conditions: Conditions) -> Network {
   Network { conditions, rng: random.new(conditions.seed) }
 }
 
-pub fn Network.send(edit self, packet: Packet) {
+// A packet with a delay spends that much longer in transit, and isn't resent meanwhile.
+pub fn Network.send(edit self, packet: Packet, delay: Ticks = 0) {
+  departure = @now + delay
   link = Link(packet.sender(), packet.recipient())
-  if packet is :message(message) { @arrange_resend(message, link) }
+  if packet is :message(message) { @set_timer(message, link, departure + resend_after) }
   if @cuts.has(link) or @happens(@conditions.loss) { return }
 
-  @schedule(@rng.between(1, max_latency), :arrival(packet))
+  @schedule(departure + @rng.between(1, max_latency), :arrival(packet))
   if @happens(@conditions.repeat) {
-    @schedule(@rng.between(1, max_repeat_latency), :arrival(packet))
+    @schedule(departure + @rng.between(1, max_repeat_latency), :arrival(packet))
   }
-}
-
-pub fn Network.set_timer(edit self, message: Message, delay: Ticks) {
-  @schedule(delay, :timer(message))
 }
 
 pub fn Network.cut(edit self, one: ProcessId, other: ProcessId) {
@@ -66,7 +64,7 @@ pub fn Network.cut(edit self, one: ProcessId, other: ProcessId) {
 
 pub fn Network.heal(edit self, one: ProcessId, other: ProcessId) {
   stopped = @cuts.swap_remove(Link(one, other)) else return
-  for message in stopped { @set_timer(message, 0) }
+  for message in stopped { @schedule(@now, :timer(message)) }
 }
 
 // Moves the clock to the next event and returns it. If the deadline comes first, the clock stops
@@ -82,17 +80,17 @@ pub fn Network.advance(edit self, deadline: Time? = none) -> Event? {
   next.event
 }
 
-fn Network.arrange_resend(edit self, message: Message, link: Link) {
+fn Network.set_timer(edit self, message: Message, link: Link, at: Time) {
   if edit @cuts.get(link) is some(stopped) {
     stopped.push(message)
   } else if @conditions.loss < 100 {  // Total loss is like a cut that never heals.
-    @set_timer(message, resend_after)
+    @schedule(at, :timer(message))
   }
 }
 
 fn Network.happens(edit self, chance: Percent) -> Bool { @rng.below(100) < chance }
 
-fn Network.schedule(edit self, delay: Ticks, event: Event) {
-  @queue.push(Scheduled { at: @now + delay, order: @scheduled_count, event }, is_earlier)
+fn Network.schedule(edit self, at: Time, event: Event) {
+  @queue.push(Scheduled { at, order: @scheduled_count, event }, is_earlier)
   @scheduled_count += 1
 }

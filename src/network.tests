@@ -47,9 +47,11 @@ test "a cut link loses packets both ways, and its timers go off when it heals" {
   expect network.drain() == [:timer(numbered(1))]
 }
 
-test "the clock stops at a deadline" {
+test "a delay holds back a packet and its timer, and the clock stops at a deadline" {
   var network = Network(Conditions {})
-  network.set_timer(numbered(1), 50)
+  network.send(:message(numbered(1)), delay: 29)
+  expect network.advance(29) is none
+  expect network.advance(39) == :arrival(:message(numbered(1)))
   expect network.advance(49) is none and network.now == 49
   expect network.advance(50) == :timer(numbered(1))
   expect network.advance(70) is none and network.now == 70

@@ -1,0 +1,132 @@
+// Plays a script on a node for each process, joined by the simulated network.
+import ./network { Conditions, Network, Ticks, Time }
+import ./node { InvestigationId, Node, Packet }
+import ./participant { Verdict }
+import ./request { ProcessId, RequestNumber }
+import ./script { Script, ScriptError, Step }
+
+pub type Conclusion = verdict(Verdict) | no_verdict(unheard_from: Set<ProcessId>)
+pub data Outcome { line_number: Size, initiator: ProcessId, conclusion: Conclusion }
+
+// Returns the outcome of each investigation, once nothing more can be delivered.
+pub fn run(script: Script, conditions: Conditions) -> List<Outcome> {
+  var simulation = Simulation(script.names.size, conditions)
+  for step in script.steps {
+    simulation.perform(step) catch refusal {
+      fail ScriptError { line_number: step.line_number, message: refusal.explain(script) }
+    }
+  }
+
+  simulation.wait(none)
+  simulation.outcomes()
+}
+
+// Why a step can't be taken, however long it waits.
+type Refusal =
+  | blocked(ProcessId)
+  | never_asked(waiter: ProcessId, helper: ProcessId)
+  | request_lost(waiter: ProcessId, helper: ProcessId)
+
+fn Refusal.explain(self, script: Script) -> Text {
+  match self {
+    :blocked(id) => "{script.name(id)} is still waiting for grants, so it can't request or grant"
+    :never_asked(waiter, helper) => "{script.name(waiter)} hasn't asked {script.name(helper)}"
+    :request_lost(waiter, helper) => {
+      "{script.name(waiter)}'s request can't reach {script.name(helper)}"
+    }
+  }
+}
+
+type Simulation {
+  nodes: List<Node>,
+  network: Network,
+  // For each waiter and helper, the request that a `grant` line answers.
+  latest_requests: Map<(ProcessId, ProcessId), RequestNumber> = Map(),
+  line_numbers: Map<InvestigationId, Size> = Map(),
+}
+
+fn Simulation.new(process_count: Size, conditions: Conditions) -> Simulation {
+  nodes = List.filled_by(process_count, id => Node(ProcessId(id)))
+  Simulation { nodes, network: Network(conditions) }
+}
+
+fn Simulation.node(self, id: ProcessId) -> edit Node { @nodes[Int(id)] }
+
+// Time passes only as far as the step needs, so that earlier steps' packets stay in transit.
+fn Simulation.perform(edit self, step: Step) {
+  match step.action {
+    :request(waiter, needed, helpers) => @request(waiter, needed, helpers)
+    :grant(helper, waiter, delay) => @grant(helper, waiter, delay)
+    :investigate(initiator) => @investigate(initiator, step.line_number)
+    :wait(ticks) => @wait(ticks)
+    :cut(one, other) => @network.cut(one, other)
+    :heal(one, other) => @network.heal(one, other)
+  }
+}
+
+fn Simulation.request(edit self, waiter: ProcessId, needed: Size, helpers: Set<ProcessId>) {
+  @wait_until_running(waiter)
+  packets = @node(waiter).ask(needed, helpers)
+  @send(packets)
+  number = @node(waiter).process.view.request.number
+  for helper in helpers { @latest_requests[(waiter, helper)] = number }
+}
+
+fn Simulation.grant(edit self, helper: ProcessId, waiter: ProcessId, delay: Ticks) {
+  number = @latest_requests.get((waiter, helper)) else fail Refusal.never_asked(waiter, helper)
+  @wait_until_running(helper)
+  while not @node(helper).process.has_heard(waiter, number) {
+    if not @advance() { fail Refusal.request_lost(waiter, helper) }
+  }
+
+  packets = @node(helper).grant(waiter, number)
+  @send(packets, delay)
+}
+
+fn Simulation.investigate(edit self, initiator: ProcessId, line_number: Size) {
+  (investigation, packets) = @node(initiator).investigate()
+  @line_numbers[investigation] = line_number
+  @send(packets)
+}
+
+fn Simulation.wait(edit self, ticks: Ticks?) {
+  deadline = ticks.map(count => @network.now + count)
+  while @advance(deadline) {}
+}
+
+fn Simulation.wait_until_running(edit self, id: ProcessId) {
+  while @node(id).process.is_blocked() {
+    if not @advance() { fail Refusal.blocked(id) }
+  }
+}
+
+// Handles the next event. Returns false if there's none.
+fn Simulation.advance(edit self, deadline: Time? = none) -> Bool {
+  event = @network.advance(deadline) else return false
+  match event {
+    :arrival(packet) => {
+      packets = @node(packet.recipient()).receive(packet)
+      @send(packets)
+    }
+    :timer(message) => if @node(message.from).should_resend(message) { @send([:message(message)]) }
+  }
+
+  true
+}
+
+fn Simulation.send(edit self, packets: [Packet], delay: Ticks = 0) {
+  for packet in packets { @network.send(packet, delay) }
+}
+
+// An outcome holds only what its initiator has learned from messages.
+fn Simulation.outcomes(self) -> List<Outcome> {
+  @line_numbers.map((investigation, line_number) => {
+    initiator = @node(investigation.initiator)
+    conclusion: Conclusion = match initiator.verdict(investigation) {
+      some(verdict) => :verdict(verdict)
+      none => :no_verdict(initiator.unheard_from(investigation))
+    }
+
+    Outcome { line_number, initiator: initiator.id, conclusion }
+  })
+}
