@@ -1,0 +1,107 @@
+import server/scenarios { CommandResult, run_command }
+
+const harmless_circle: Str = embed "../examples/harmless-circle.txt"
+const grant_in_transit: Str = embed "../examples/grant-in-transit.txt"
+const cut_link: Str = embed "../examples/cut-link.txt"
+
+fn with_tool(scene: fn()) {
+  scenarios.run(main, autostart: false, files: [("script", "investigate a")], scene)
+}
+
+// The answer has to be the same on a good network and on a bad one.
+fn expect_answer(input: Str, exit_code: u8, lines: Str) {
+  options = each("", "--repeat 100", "--loss 50 --repeat 30 --seed 7")
+  with_tool(() => {
+    expect run_command(options, input: input) == CommandResult { exit_code, stdout: "{lines}\n" }
+  })
+}
+
+test "a circle is harmless until too few helpers are left outside it" with scenarios {
+  expect_answer(harmless_circle, 1, """
+    investigation by web (line 4): no deadlock
+    investigation by web (line 9): 3 processes deadlocked
+      web is 1 reply short: it needs 2 of 3, and 2 can never come
+      auth is 1 reply short: it needs 1 of 1, and 1 can never come
+      cache is 2 replies short: it needs 2 of 2, and 2 can never come
+    """)
+}
+
+test "a grant in transit counts" with scenarios {
+  expect_answer(grant_in_transit, 0, """
+    investigation by a (line 5): no deadlock
+    investigation by b (line 6): no deadlock
+    """)
+}
+
+test "a helper counts once, though it grants twice and then pretends to" with scenarios {
+  delay = each(0, 5000)
+  grants = "grant b to a delay {delay}\n".repeat(2)
+  expect_answer("request a 2 of b c\nrequest c 1 of a\n{grants}wait 500\ninvestigate a", 1, """
+    investigation by a (line 6): 2 processes deadlocked
+      a is 1 reply short: it needs 2 of 2, and 1 can never come
+      c is 1 reply short: it needs 1 of 1, and 1 can never come
+    """)
+}
+
+test "an initiator that can proceed still names the deadlocked behind it" with scenarios {
+  expect_answer("request a 1 of b c\nrequest c 1 of c\ninvestigate a", 1, """
+    investigation by a (line 3): 1 process deadlocked
+      c is 1 reply short: it needs 1 of 1, and 1 can never come
+    """)
+}
+
+test "there's no verdict across a cut link" with scenarios {
+  expect_answer(
+    cut_link,
+    3,
+    "investigation by a (line 6): no verdict, as probes to b are unanswered",
+  )
+}
+
+test "the verdict comes once the link heals" with scenarios {
+  expect_answer("{cut_link}wait\nheal c b", 1, """
+    investigation by a (line 6): 3 processes deadlocked
+      a is 1 reply short: it needs 1 of 1, and 1 can never come
+      b is 1 reply short: it needs 1 of 1, and 1 can never come
+      c is 1 reply short: it needs 1 of 1, and 1 can never come
+    """)
+}
+
+test "a stalled investigation doesn't hold up another" with scenarios {
+  expect_answer("{cut_link}request d 1 of d\ninvestigate d", 1, """
+    investigation by a (line 6): no verdict, as probes to b are unanswered
+    investigation by d (line 8): 1 process deadlocked
+      d is 1 reply short: it needs 1 of 1, and 1 can never come
+    """)
+}
+
+test "the longest waits don't overflow the clock" with scenarios {
+  waits = "wait {Int.max_value()}\n".repeat(3)
+  expect_answer(
+    "request a 1 of b\n{waits}investigate a",
+    0,
+    "investigation by a (line 5): no deadlock",
+  )
+}
+
+test "a network that loses everything gives no verdict" with scenarios {
+  with_tool(() => {
+    expect run_command("--loss 100", input: "request a 1 of b c\ninvestigate a") == CommandResult {
+      exit_code: 3,
+      stdout: "investigation by a (line 2): no verdict, as probes to b, c are unanswered\n",
+    }
+  })
+}
+
+test "files, options and mistakes" with scenarios {
+  with_tool(() => {
+    expect run_command("script")
+      == CommandResult { stdout: "investigation by a (line 1): no deadlock\n" }
+    expect run_command("-", input: "investigate a") == run_command("script")
+    expect run_command("missing")
+      == CommandResult { exit_code: 2, stderr: "anytwo: \"missing\": no such file or folder\n" }
+    expect run_command("", input: "investigate a\ngrant b to a")
+      == CommandResult { exit_code: 2, stderr: "anytwo: line 2: a hasn't asked b\n" }
+    expect run_command("script --loss 101").exit_code == 2
+  })
+}
