@@ -50,6 +50,19 @@ test "an initiator that can proceed still names the deadlocked behind it" with s
     """)
 }
 
+test "a script of only requests and grants ends with an investigation of everyone" with scenarios {
+  script_text = "request a 1 of a\nrequest b 1 of a c\nrequest d 2 of c d\ngrant c to d\n"
+  expect_answer(script_text + each("", "investigate"), 1, """
+    investigation of everyone (line 5): 2 processes deadlocked
+      a is 1 reply short: it needs 1 of 1, and 1 can never come
+      d is 1 reply short: it needs 2 of 2, and 1 can never come
+    """)
+}
+
+test "an empty script has no deadlock" with scenarios {
+  expect_answer("", 0, "investigation of everyone (line 1): no deadlock")
+}
+
 test "there's no verdict across a cut link" with scenarios {
   expect_answer(
     cut_link,

@@ -6,7 +6,8 @@ import ./tally { Finding }
 
 // Processes are listed in the order that the script first names them.
 pub fn describe(outcome: Outcome, script: Script) -> Text {
-  title = "investigation by {script.name(outcome.initiator)} (line {outcome.line_number})"
+  scope = if outcome.initiator is some(id) { "by {script.name(id)}" } else { "of everyone" }
+  title = "investigation {scope} (line {outcome.line_number})"
   match outcome.conclusion {
     :verdict(verdict) if verdict.is_empty() => "{title}: no deadlock\n"
     :verdict(verdict) => {

@@ -6,8 +6,8 @@ import ./request { ProcessId }
 pub type Action =
   | request(waiter: ProcessId, needed: Size, helpers: Set<ProcessId>)
   | grant(helper: ProcessId, waiter: ProcessId, delay: Ticks)
-  | investigate(initiator: ProcessId)
-  | wait(ticks: Ticks?)  // With none, until nothing more can be delivered.
+  | investigate(initiator: ProcessId?)  // With none, it covers every process.
+  | wait(ticks: Ticks?)                 // With none, until nothing more can be delivered.
   | cut(ProcessId, ProcessId)
   | heal(ProcessId, ProcessId)
 
@@ -25,15 +25,17 @@ type Mistake { message: Text }
 table Keyword | form: Str {
   request     | "request WAITER COUNT of HELPER..."
   grant       | "grant HELPER to WAITER [delay TICKS]"
-  investigate | "investigate PROCESS"
+  investigate | "investigate [PROCESS]"
   wait        | "wait [TICKS]"
   cut         | "cut PROCESS PROCESS"
   heal        | "heal PROCESS PROCESS"
 }
 
+// A script that has no investigation is read as if it had one more line, `investigate`.
 pub fn parse(text: Str) -> Script {
   var names = Set<Text>(), steps = List<Step>()
-  for index, line in text.lines() {
+  lines = text.lines()
+  for index, line in lines {
     line_number = index + 1
     words = line.cut('#').0.words().list()
     if words.is_empty() { continue }
@@ -42,6 +44,10 @@ pub fn parse(text: Str) -> Script {
     }
 
     steps.push(Step { line_number, action })
+  }
+
+  if not steps.any(step => step.action is :investigate(_)) {
+    steps.push(Step { line_number: lines.size + 1, action: :investigate(none) })
   }
 
   Script { names, steps }
@@ -61,6 +67,7 @@ fn parse_action(first: Str, rest: [Str], edit names: Set<Text>) -> Action {
     (:grant, [helper, "to", waiter, "delay", ticks]) => {
       :grant(identify(helper, edit names), identify(waiter, edit names), parse_ticks(ticks))
     }
+    (:investigate, []) => :investigate(none)
     (:investigate, [initiator]) => :investigate(identify(initiator, edit names))
     (:wait, []) => :wait(none)
     (:wait, [ticks]) => :wait(parse_ticks(ticks))

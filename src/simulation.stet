@@ -6,7 +6,9 @@ import ./request { ProcessId, RequestNumber }
 import ./script { Script, ScriptError, Step }
 
 pub type Conclusion = verdict(Verdict) | no_verdict(unheard_from: Set<ProcessId>)
-pub data Outcome { line_number: Size, initiator: ProcessId, conclusion: Conclusion }
+
+// The initiator is none if the investigation covers every process.
+pub data Outcome { line_number: Size, initiator: ProcessId?, conclusion: Conclusion }
 
 // Returns the outcome of each investigation, once nothing more can be delivered.
 pub fn run(script: Script, conditions: Conditions) -> List<Outcome> {
@@ -39,6 +41,7 @@ fn Refusal.explain(self, script: Script) -> Text {
 
 type Simulation {
   nodes: List<Node>,
+  monitor: ProcessId,
   network: Network,
   // For each waiter and helper, the request that a `grant` line answers.
   latest_requests: Map<(ProcessId, ProcessId), RequestNumber> = Map(),
@@ -46,8 +49,16 @@ type Simulation {
 }
 
 fn Simulation.new(process_count: Size, conditions: Conditions) -> Simulation {
-  nodes = List.filled_by(process_count, id => Node(ProcessId(id)))
-  Simulation { nodes, network: Network(conditions) }
+  var nodes = List.filled_by(process_count, id => Node(ProcessId(id)))
+
+  // The monitor is one more node, which waits for everyone so that its investigations reach
+  // everyone. A script can't grant its request, so that needn't be sent.
+  monitor = ProcessId(process_count)
+  var monitor_node = Node(monitor)
+  _ = monitor_node.ask(process_count, Set.of(nodes.map(each => each.id)))
+  nodes.push(monitor_node)
+
+  Simulation { nodes, monitor, network: Network(conditions) }
 }
 
 fn Simulation.node(self, id: ProcessId) -> edit Node { @nodes[Int(id)] }
@@ -57,7 +68,7 @@ fn Simulation.perform(edit self, step: Step) {
   match step.action {
     :request(waiter, needed, helpers) => @request(waiter, needed, helpers)
     :grant(helper, waiter, delay) => @grant(helper, waiter, delay)
-    :investigate(initiator) => @investigate(initiator, step.line_number)
+    :investigate(initiator) => @investigate(initiator else @monitor, step.line_number)
     :wait(ticks) => @wait(ticks)
     :cut(one, other) => @network.cut(one, other)
     :heal(one, other) => @network.heal(one, other)
@@ -123,10 +134,11 @@ fn Simulation.outcomes(self) -> List<Outcome> {
   @line_numbers.map((investigation, line_number) => {
     initiator = @node(investigation.initiator)
     conclusion: Conclusion = match initiator.verdict(investigation) {
-      some(verdict) => :verdict(verdict)
+      some(verdict) => :verdict(verdict.filter((id, _) => id != @monitor))
       none => :no_verdict(initiator.unheard_from(investigation))
     }
 
-    Outcome { line_number, initiator: initiator.id, conclusion }
+    is_monitor = initiator.id == @monitor
+    Outcome { line_number, initiator: if is_monitor { none } else { initiator.id }, conclusion }
   })
 }

@@ -27,7 +27,7 @@ fn Trial.take_random_step(edit self) {
   match @rng.below(12) {
     0..=2 => @request(actor)
     3..=7 => @grant(actor)
-    8 => @investigate(ProcessId(actor))
+    8 => @investigate(if @rng.chance(0.2) { none } else { ProcessId(actor) })
     9 => @cut_link(actor)
     else => @perform(:wait(@rng.below(25)))
   }
@@ -54,7 +54,7 @@ fn Trial.grant(edit self, helper: Int) {
   @perform(:grant(ProcessId(helper), ProcessId(waiter), delay))
 }
 
-fn Trial.investigate(edit self, initiator: ProcessId) {
+fn Trial.investigate(edit self, initiator: ProcessId?) {
   @stuck_at_start.push(model.deadlocked(@waits))
   @perform(:investigate(initiator))
 }
@@ -113,6 +113,7 @@ test "verdicts match the model while requests, grants, faults and investigations
 
     // Nothing changes from here on, so for these the two truths are the same.
     for id in 0..process_count { trial.investigate(ProcessId(id)) }
+    trial.investigate(none)
     trial.heal()
     trial.perform(:wait(none))
     trial.check_verdicts()
@@ -125,6 +126,7 @@ test "verdicts match the model while requests, grants, faults and investigations
     }
 
     stuck = model.deadlocked(trial.waits)
+    expect outcomes.last()?.conclusion is some(:verdict(everyone)) and as_stuck(everyone) == stuck
     if stuck.is_empty() { without_deadlock += 1 } else { with_deadlock += 1 }
   }
 
