@@ -14,6 +14,7 @@ data Options {
   loss: Percent = 0,      // the share of packets that the network loses
   repeat: Percent = 0,    // the share of packets that it delivers twice
   seed: Int = 1,          // decides the delays, losses and repeats
+  trace: Bool,            // first print each packet that's delivered or lost
 }
 
 Options is cli.Cli {
@@ -41,13 +42,20 @@ fn status_of(outcomes: [Outcome]) -> Status {
 fn run(options: Options) -> Status {
   input = io.reader_or_stdin(options.file?.path()).read_all()
   parsed = script.parse(input.utf8_lossy())  // A bad byte is refused, unless it's in a comment.
-  conditions = Conditions { seed: options.seed, loss: options.loss, repeat: options.repeat }
-  outcomes = simulation.run(parsed, conditions)
+  conditions = Conditions {
+    seed: options.seed,
+    loss: options.loss,
+    repeat: options.repeat,
+    is_traced: options.trace,
+  }
+
+  played = simulation.run(parsed, conditions)
   io.with_stdout(add => {
-    for outcome in outcomes { add(report.describe(outcome, parsed)) }
+    for entry in played.trace { add(report.describe_entry(entry, parsed)) }
+    for outcome in played.outcomes { add(report.describe(outcome, parsed)) }
   })
 
-  status_of(outcomes)
+  status_of(played.outcomes)
 }
 
 fn main() -> u8 {

@@ -118,3 +118,31 @@ test "files, options and mistakes" with scenarios {
     expect run_command("script --loss 101").exit_code == 2
   })
 }
+
+test "the trace shows each packet in order of time, and doesn't change the answer" with scenarios {
+  with_tool(() => {
+    input = "request a 1 of b\ngrant b to a delay 500\ninvestigate a"
+    lines = run_command("--trace", input: input).stdout.lines().map(line => copy line)
+    expect lines.last() == "investigation by a (line 3): no deadlock"
+
+    entries = lines[..lines.size - 1]
+    expect entries.map(line => line[..5].trim().to_int() else panic("no time")).is_sorted()
+    expect entries.count(line => line.contains("receipt for")) == 8
+    expect entries.filter(line => not line.contains("receipt for")).map(line => copy line[6..]) == [
+      "a -> b: request 1",
+      "a -> b: notify [a #1]",
+      "b -> a: pretend grant [a #1]",
+      "a -> b: reply to pretend grant [a #1]",
+      "b -> a: reply to notify [a #1]",
+      "a -> b: poll [a #1]",
+      "b -> a: reply to poll [a #1]",
+      "b -> a: grant of request 1",
+    ]
+
+    expect run_command("--trace --loss 100", input: "request a 1 of a").stdout.lines() == [
+      "    0 a -> a: request 1 (lost)",
+      "    0 (monitor) -> a: notify [(monitor) #1] (lost)",
+      "investigation of everyone (line 2): no verdict, as probes to a are unanswered",
+    ]
+  })
+}

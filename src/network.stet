@@ -12,9 +12,17 @@ pub type Percent = Int where 0 <= it <= 100
 pub type Ticks = Int where it >= 0
 pub type Time = i128  // This is wide enough to add up any script's Ticks.
 
-pub data Conditions { seed: Int = 1, loss: Percent = 0, repeat: Percent = 0 }
+pub data Conditions {
+  seed: Int = 1,
+  loss: Percent = 0,
+  repeat: Percent = 0,
+  is_traced: Bool = false,
+}
 
 pub type Event = arrival(Packet) | timer(Message)
+
+pub type Fate = delivered | lost
+pub data TraceEntry { at: Time, packet: Packet, fate: Fate }
 
 type Scheduled { at: Time, order: Size, event: Event }
 
@@ -33,6 +41,7 @@ pub type Network {
   conditions: Conditions,
   rng: Rng,
   pub readonly now: Time = 0,
+  pub readonly trace: List<TraceEntry> = [],
   queue: Heap<Scheduled> = Heap(),
   scheduled_count: Size = 0,
   // Each cut link, with the messages whose timers are stopped until it heals. Resending those would
@@ -49,7 +58,10 @@ pub fn Network.send(edit self, packet: Packet, delay: Ticks = 0) {
   departure = @now + delay
   link = Link(packet.sender(), packet.recipient())
   if packet is :message(message) { @set_timer(message, link, departure + resend_after) }
-  if @cuts.has(link) or @happens(@conditions.loss) { return }
+  if @cuts.has(link) or @happens(@conditions.loss) {
+    @record(packet, :lost)
+    return
+  }
 
   @schedule(departure + @rng.between(1, max_latency), :arrival(packet))
   if @happens(@conditions.repeat) {
@@ -77,6 +89,7 @@ pub fn Network.advance(edit self, deadline: Time? = none) -> Event? {
 
   next = try @queue.pop(is_earlier)
   @now = next.at
+  if next.event is :arrival(packet) { @record(packet, :delivered) }
   next.event
 }
 
@@ -86,6 +99,10 @@ fn Network.set_timer(edit self, message: Message, link: Link, at: Time) {
   } else if @conditions.loss < 100 {  // Total loss is like a cut that never heals.
     @schedule(at, :timer(message))
   }
+}
+
+fn Network.record(edit self, packet: Packet, fate: Fate) {
+  if @conditions.is_traced { @trace.push(TraceEntry { at: @now, packet, fate }) }
 }
 
 fn Network.happens(edit self, chance: Percent) -> Bool { @rng.below(100) < chance }

@@ -1,8 +1,10 @@
-// Puts the outcomes of a run into words.
+// Puts the outcomes and the trace of a run into words.
+import ./network { TraceEntry }
+import ./node { Body, Packet }
 import ./request { ProcessId }
 import ./script { Script }
 import ./simulation { Outcome }
-import ./tally { Finding }
+import ./tally { Finding, Purpose }
 
 // Processes are listed in the order that the script first names them.
 pub fn describe(outcome: Outcome, script: Script) -> Text {
@@ -31,4 +33,45 @@ fn describe_finding(finding: Finding) -> Text {
 
 fn list_names(ids: Set<ProcessId>, script: Script) -> Text {
   ids.keys().sorted().map(id => script.name(id)).join(", ")
+}
+
+pub fn describe_entry(entry: TraceEntry, script: Script) -> Text {
+  from = node_name(entry.packet.sender(), script)
+  to = node_name(entry.packet.recipient(), script)
+  time = "{entry.at}".pad_start(5)
+  remark = if entry.fate is :lost { " (lost)" } else { "" }
+  "{time} {from} -> {to}: {describe_packet(entry.packet, script)}{remark}\n"
+}
+
+fn describe_packet(packet: Packet, script: Script) -> Text {
+  match packet {
+    :message(message) => describe_body(message.body, script)
+    :receipt(message) => "receipt for {describe_body(message.body, script)}"
+  }
+}
+
+fn describe_body(body: Body, script: Script) -> Text {
+  match body {
+    :request(number) => "request {number}"
+    :grant(number) => "grant of request {number}"
+    :signal(investigation, signal) => {
+      label = "[{node_name(investigation.initiator, script)} #{investigation.number}]"
+      match signal {
+        :probe(probe) => "{describe_purpose(probe.purpose)} {label}"
+        :reply(probe) => "reply to {describe_purpose(probe.purpose)} {label}"
+      }
+    }
+  }
+}
+
+table describe_purpose(purpose: Purpose) -> Str {
+  :notify(_)     => "notify"
+  :pretend_grant => "pretend grant"
+  :poll          => "poll"
+  :report(_)     => "report"
+}
+
+// The monitor is the one node that the script doesn't name.
+fn node_name(id: ProcessId, script: Script) -> Str {
+  if Int(id) == script.names.size { "(monitor)" } else { script.name(id) }
 }

@@ -1,5 +1,5 @@
 // Plays a script on a node for each process, joined by the simulated network.
-import ./network { Conditions, Network, Ticks, Time }
+import ./network { Conditions, Network, Ticks, Time, TraceEntry }
 import ./node { InvestigationId, Node, Packet }
 import ./participant { Verdict }
 import ./request { ProcessId, RequestNumber }
@@ -10,8 +10,10 @@ pub type Conclusion = verdict(Verdict) | no_verdict(unheard_from: Set<ProcessId>
 // The initiator is none if the investigation covers every process.
 pub data Outcome { line_number: Size, initiator: ProcessId?, conclusion: Conclusion }
 
+pub data Run { outcomes: List<Outcome>, trace: List<TraceEntry> }
+
 // Returns the outcome of each investigation, once nothing more can be delivered.
-pub fn run(script: Script, conditions: Conditions) -> List<Outcome> {
+pub fn run(script: Script, conditions: Conditions) -> Run {
   var simulation = Simulation(script.names.size, conditions)
   for step in script.steps {
     simulation.perform(step) catch refusal {
@@ -20,7 +22,7 @@ pub fn run(script: Script, conditions: Conditions) -> List<Outcome> {
   }
 
   simulation.wait(none)
-  simulation.outcomes()
+  Run { outcomes: simulation.outcomes(), trace: simulation.network.trace }
 }
 
 // Why a step can't be taken, however long it waits.
