@@ -1,0 +1,42 @@
+#!/bin/sh
+# Runs the built program on large scripts, over a network that loses and repeats packets.
+set -e
+
+# Takes the exit code and the number of deadlocked processes to expect from the file called script.
+check() {
+  code=0
+  "$PROGRAM" script --loss 10 --repeat 10 > out || code=$?
+  named=$(awk '/ short: / { count++ } END { print count + 0 }' out)
+  if [ "$code $named" != "$1 $2" ]; then
+    echo "expected exit code $1 and $2 deadlocked, but got $code and $named"
+    exit 1
+  fi
+}
+
+# Writes a ring of $1 processes, where each from number $2 on needs two of the next three.
+ring() {
+  awk -v size="$1" -v first="$2" 'BEGIN {
+    for (i = first; i < size; i++)
+      printf "request p%d 2 of p%d p%d p%d\n", i, (i + 1) % size, (i + 2) % size, (i + 3) % size
+  }' > script
+}
+
+# Two running processes free the whole ring, and one frees nobody.
+ring 20000 2
+check 0 0
+ring 20000 1
+echo 'investigate p1' >> script
+check 1 19999
+
+# A hundred investigations at once.
+ring 100 0
+seq 0 99 | sed 's/^/investigate p/' >> script
+check 1 10000
+
+# One process asks 20,000 helpers, which all wait for it.
+awk 'BEGIN {
+  for (i = 0; i < 20000; i++) printf "request p%d 1 of hub\n", i
+  printf "request hub 2 of"
+  for (i = 0; i < 20000; i++) printf " p%d", i
+}' > script
+check 1 20001
