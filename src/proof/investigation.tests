@@ -1,0 +1,14 @@
+import ../cast { a, b, c, waiting }
+
+// The claims are about verdicts, so they would say nothing if there never was one.
+test "delivering each signal in turn leads to a verdict" {
+  views = Map.of_pairs([(a, waiting(2, [b, c])), (b, waiting(1, [a])), (c, View {})])
+  var investigation = Investigation(views, a), delivered = 0
+  while investigation.sent().get(delivered) is some(signal) {
+    expect investigation.verdict() is none
+    investigation.deliver(signal)
+    delivered += 1
+  }
+
+  expect investigation.verdict()?.keys() == [a, b]
+}
