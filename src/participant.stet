@@ -76,6 +76,10 @@ fn Participant.finish_wave(edit self) -> List<Signal> {
 }
 
 fn Participant.send(edit self, probes: [Probe]) -> List<Signal> {
+  claim every probe: Probe {
+    result.has(:probe(probe)) == probes.has(probe) and not result.has(:reply(probe))
+  }
+
   @unanswered.extend(probes)
   probes.map(probe => :probe(probe))
 }

@@ -15,6 +15,10 @@ pub fn View.has_granted(self, waiter: ProcessId, number: RequestNumber) -> Bool 
 }
 
 pub fn View.awaited(self) -> List<ProcessId> {
+  claim every id: ProcessId {
+    result.has(id) == (not @request.is_met() and @request.pending.has(id))
+  }
+
   if @request.is_met() { [] } else { @request.pending.keys() }
 }
 

@@ -88,5 +88,9 @@ fn Tally.count_grant(edit self, helper: ProcessId) -> List<Probe> {
 }
 
 fn probes_to(targets: [ProcessId], from: ProcessId, purpose: Purpose) -> List<Probe> {
+  claim every probe: Probe {
+    result.has(probe) == (probe.from == from and targets.has(probe.to) and probe.purpose == purpose)
+  }
+
   targets.map(to => Probe { from, to, purpose })
 }

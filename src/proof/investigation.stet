@@ -3,20 +3,27 @@
 import ../participant { Participant, Signal, Verdict }
 import ../process { View }
 import ../request { ProcessId }
-import ../tally { Probe }
+import ../tally { Probe, Purpose, Tally }
+import ./deadlock { Views, is_granted }
 
-part replies
+part step, replies, tallies
 
 pub type Investigation { world: World, depths: ProofOnly<SpecMap<ProcessId, Depth>> }
   claim @world.parts.has(@world.initiator)
   claim replies_hold(@world, @depths)
+  claim tallies_hold(@world)
+  claim waves_hold(@world)
 
 // `views` has the view that each process freezes, if a probe ever reaches it.
-pub fn Investigation.new(views: Map<ProcessId, View>, initiator: ProcessId) -> Investigation {
+pub fn Investigation.new(views: Views, initiator: ProcessId) -> Investigation {
   require views.has(initiator)
 
-  var world = World { initiator, parts: participants(views, initiator), sent: Set() }
-  start(edit world.parts[initiator], edit world.sent)
+  var world = World { views, initiator, parts: participants(views, initiator), sent: Set() }
+  start(edit world.parts[initiator], edit world.sent, proof_only(views))
+  prove every id, part in world.parts { tally_holds(part, world.sent, views) } by {
+    cases id == initiator
+  }
+
   Investigation { world, depths: proof_only(SpecMap<ProcessId, Depth>()) }
 }
 
@@ -29,6 +36,8 @@ pub fn Investigation.deliver(edit self, signal: Signal) {
   spec depths = @depths
   @world.deliver(signal)
   proof replies_are_kept(before, signal, @world, depths)
+  proof tallies_are_kept(before, signal, @world)
+  proof waves_are_kept(before, signal, @world, depths)
   @depths = proof_only(next_depths(before, signal, depths))
 }
 
@@ -43,7 +52,12 @@ pub fn Investigation.verdict(self) -> Verdict? {
   @world.parts[@world.initiator].verdict()
 }
 
-data World { initiator: ProcessId, parts: Map<ProcessId, Participant>, sent: Set<Signal> }
+data World {
+  views: Views,
+  initiator: ProcessId,
+  parts: Map<ProcessId, Participant>,
+  sent: Set<Signal>,
+}
 
 spec fn World.has_seen(self, probe: Probe) -> Bool {
   @parts.has(probe.to) and @parts[probe.to].seen.has(probe)
@@ -59,34 +73,62 @@ spec fn is_delivery(before: World, signal: Signal, after: World) -> Bool {
     and before.parts.has(me)
     and after.parts.has(me)
     and after.initiator == before.initiator
+    and identical(after.views, before.views)
     and (every id: ProcessId {
       id == me or identical(after.parts.get(id), before.parts.get(id))
     })
     and (every earlier in before.sent { after.sent.has(earlier) })
     and replies_step(before.parts[me], before.sent, signal, after.parts[me], after.sent)
+    and waves_step(before.parts[me], before.sent, signal, after.parts[me], after.sent)
+    and tally_holds(after.parts[me], after.sent, after.views)
 }
 
 fn World.deliver(edit self, signal: Signal) {
   proved require @sent.has(signal), @parts.has(signal.recipient())
+  proved require tallies_hold(self), waves_hold(self)
   claim is_delivery(old self, signal, self)
 
-  receive(edit @parts[signal.recipient()], edit @sent, signal)
+  proof signal_is_expected(self, signal)
+  me = signal.recipient()
+  spec before = self
+  receive(edit @parts[me], edit @sent, signal)
+  proof recipient_is_kept(before.parts[me], before.sent, signal, @parts[me], @sent, @views)
 }
 
-fn receive(edit part: Participant, edit sent: Set<Signal>, signal: Signal) {
-  claim every earlier in old sent { sent.has(earlier) }
-  claim replies_step(old part, old sent, signal, part, sent)
-
-  sent.extend(part.receive(signal))
+spec fn is_fresh(part: Participant, me: ProcessId, initiator: ProcessId, view: View) -> Bool {
+  tally = part.tally
+  tally.me == me
+    and tally.initiator == initiator
+    and identical(tally.view, view)
+    and identical(tally.request, view.request)
+    and not (tally.has_notified or tally.has_polled)
+    and tally.findings.is_empty()
+    and part.seen.is_empty()
+    and part.unanswered.is_empty()
+    and part.held is none
 }
 
-fn participants(views: Map<ProcessId, View>, initiator: ProcessId) -> Map<ProcessId, Participant> {
+fn participants(views: Views, initiator: ProcessId) -> Map<ProcessId, Participant> {
   claim every id: ProcessId { result.has(id) == views.has(id) }
-  claim every id, part in result { identical(part, Participant(id, initiator, views[id])) }
+  claim every id, part in result { is_fresh(part, id, initiator, views[id]) }
 
   var parts = Map<ProcessId, Participant>()
   for id, view in views { parts[id] = Participant(id, initiator, view) }
   parts
 }
 
-fn start(edit part: Participant, edit sent: Set<Signal>) { sent.extend(part.start()) }
+fn start(edit part: Participant, edit sent: Set<Signal>, views: ProofOnly<Views>) {
+  proved require sent.is_empty(), views.has(part.tally.me)
+  proved require is_fresh(part, part.tally.me, part.tally.me, views[part.tally.me])
+  claim tally_holds(part, sent, views)
+  claim part.tally.me == old part.tally.me and part.is_initiator() and part.held is none
+  claim every signal in sent {
+    signal is :probe(probe) and probe.from == part.tally.me and part.unanswered.has(probe)
+  }
+
+  claim if part.tally.has_polled {
+    every probe: Probe { not (sent.has(:probe(probe)) and is_first_wave(probe)) }
+  }
+
+  sent.extend(part.start())
+}

@@ -4,7 +4,7 @@ part of investigation
 // What one signal can do to a participant's records of probes and replies.
 spec fn replies_step(
   was: Participant,
-  was_sent: Set<Signal>,
+  sent_before: Set<Signal>,
   signal: Signal,
   now: Participant,
   sent: Set<Signal>,
@@ -14,12 +14,12 @@ spec fn replies_step(
   })
     and (every probe in was.unanswered { signal == :reply(probe) or now.unanswered.has(probe) })
     and (every probe: Probe {
-      if sent.has(:probe(probe)) and not was_sent.has(:probe(probe)) {
+      if sent.has(:probe(probe)) and not sent_before.has(:probe(probe)) {
         probe.from == signal.recipient() and now.unanswered.has(probe)
       }
     })
     and (every probe: Probe {
-      if sent.has(:reply(probe)) and not was_sent.has(:reply(probe)) {
+      if sent.has(:reply(probe)) and not sent_before.has(:reply(probe)) {
         (signal == :probe(probe) and not was.seen.has(probe) and now.held == was.held)
           or (was.held == probe and now.held is none)
       }
@@ -89,11 +89,23 @@ proof fn replies_are_kept(
 
 proof fn is_idle_too(world: World, depths: SpecMap<ProcessId, Depth>, id: ProcessId) {
   require replies_hold(world, depths), world.parts.has(id), world.parts.has(world.initiator)
-  require world.parts[world.initiator].unanswered.is_empty()
-  claim world.parts[id].unanswered.is_empty()
+  require every probe in world.parts[world.initiator].unanswered { world.sent.has(:reply(probe)) }
+  claim id == world.initiator or world.parts[id].unanswered.is_empty()
   decreases depth_of(depths, id)
 
-  if not world.parts[id].unanswered.is_empty() and world.parts[id].held is some(probe) {
+  if id != world.initiator
+      and not world.parts[id].unanswered.is_empty()
+      and world.parts[id].held is some(probe) {
     is_idle_too(world, depths, probe.from)
+  }
+}
+
+proof fn all_is_seen(world: World, depths: SpecMap<ProcessId, Depth>) {
+  require replies_hold(world, depths), world.parts.has(world.initiator)
+  require every probe in world.parts[world.initiator].unanswered { world.sent.has(:reply(probe)) }
+  claim every probe: Probe {
+    if world.sent.has(:probe(probe)) { world.has_seen(probe) }
+  } by {
+    if world.parts.has(probe.from) { is_idle_too(world, depths, probe.from) }
   }
 }
