@@ -1,4 +1,4 @@
-// What deadlock means, given the view that each process froze.
+// What deadlock means, given the view that each process froze. This calls none of the program.
 import ../process { View }
 import ../request { ProcessId }
 
@@ -8,5 +8,67 @@ pub type Views = Map<ProcessId, View>
 pub spec fn is_granted(views: Views, helper: ProcessId, waiter: ProcessId) -> Bool {
   views.has(helper)
     and views.has(waiter)
-    and views[helper].has_granted(waiter, views[waiter].request.number)
+    and views[helper].granted.get(waiter) is some(number)
+    and number >= views[waiter].request.number
+}
+
+// The helpers whose grants haven't reached this process.
+pub spec fn pending(views: Views, waiter: ProcessId) -> [ProcessId] {
+  if views.has(waiter) { views[waiter].request.pending.keys() } else { [] }
+}
+
+// How many of its replies a process can only get from members of the group.
+pub spec fn owed_by(views: Views, group: [ProcessId], waiter: ProcessId) -> Int {
+  pending(views, waiter)
+    .count(helper => group.has(helper) and not is_granted(views, helper, waiter))
+}
+
+// No member can get enough replies unless a member moves first.
+pub spec fn is_deadlock(views: Views, group: [ProcessId]) -> Bool {
+  every id in group {
+    views.has(id) and views[id].request.asked - owed_by(views, group, id) < views[id].request.needed
+  }
+}
+
+// The grants that have arrived, with those in transit and those that `running` could send, are
+// enough.
+pub spec fn can_gather(views: Views, running: [ProcessId], waiter: ProcessId) -> Bool {
+  view = views.get(waiter) else return false
+  arrived = view.request.asked - pending(views, waiter).size
+  to_come =
+    pending(views, waiter).count(helper => running.has(helper) or is_granted(views, helper, waiter))
+  arrived + to_come >= view.request.needed
+}
+
+// These processes could proceed in this order, each with the help of those before it.
+pub spec fn is_way_out(views: Views, order: [ProcessId]) -> Bool {
+  every at in 0..order.size { can_gather(views, order[..at], order[at]) }
+}
+
+pub spec fn awaits(view: View, helper: ProcessId) -> Bool {
+  request = view.request
+  request.asked - request.pending.size < request.needed and request.pending.has(helper)
+}
+
+pub proof fn deadlock_has_no_way_out(
+  views: Views,
+  group: [ProcessId],
+  order: [ProcessId],
+  count: Int,
+) {
+  require is_deadlock(views, group), is_way_out(views, order), 0 <= count <= order.size
+  claim every at in 0..count { not group.has(order[at]) }
+  decreases count
+
+  if count > 0 {
+    deadlock_has_no_way_out(views, group, order, count - 1)
+    waiter = order[count - 1]
+    running = order[..count - 1]
+    prove can_gather(views, running, waiter)
+    counts_overlap(
+      pending(views, waiter),
+      helper => group.has(helper) and not is_granted(views, helper, waiter),
+      helper => running.has(helper) or is_granted(views, helper, waiter),
+    )
+  }
 }

@@ -3,10 +3,10 @@
 import ../participant { Participant, Signal, Verdict }
 import ../process { View }
 import ../request { ProcessId }
-import ../tally { Probe, Purpose, Tally }
-import ./deadlock { Views, is_granted }
+import ../tally { Finding, Probe, Purpose, Tally }
+import ./deadlock { Views, awaits, is_deadlock, is_granted, is_way_out, owed_by, pending }
 
-part step, replies, tallies
+part step, replies, tallies, verdicts
 
 pub type Investigation { world: World, depths: ProofOnly<SpecMap<ProcessId, Depth>> }
   claim @world.parts.has(@world.initiator)
@@ -49,7 +49,42 @@ pub fn Investigation.verdict(self) -> Verdict? {
     is_idle_too(@world, @depths, id)
   }
 
-  @world.parts[@world.initiator].verdict()
+  // A process that could gather enough grants is never named.
+  claim every order: List<ProcessId> {
+    if result is some(named) and is_way_out(@world.views, order) {
+      every id in order { not named.has(id) }
+    }
+  }
+
+  // Each named process is short by the replies that only other named processes could send.
+  claim if result is some(named) {
+    every id, finding in named { is_right(@world.views, named.keys(), id, finding) }
+  }
+
+  verdict = try @world.parts[@world.initiator].verdict()
+  proof all_is_seen(@world, @depths)
+  prove every id, finding in verdict { is_right(@world.views, verdict.keys(), id, finding) } by {
+    finding_is_right(@world, verdict.keys(), id)
+  }
+
+  prove is_deadlock(@world.views, verdict.keys())
+  prove every order: List<ProcessId> {
+    if is_way_out(@world.views, order) {
+      every id in order { not verdict.has(id) }
+    }
+  } by {
+    deadlock.deadlock_has_no_way_out(@world.views, verdict.keys(), order, order.size)
+  }
+
+  verdict
+}
+
+spec fn is_right(views: Views, named: [ProcessId], id: ProcessId, finding: Finding) -> Bool {
+  views.has(id)
+    and finding.needed == views[id].request.needed
+    and finding.asked == views[id].request.asked
+    and finding.lost == owed_by(views, named, id)
+    and finding.asked - finding.lost < finding.needed
 }
 
 data World {

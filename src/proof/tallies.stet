@@ -1,10 +1,6 @@
 // What the tallies hold at every moment of an investigation.
 part of investigation
 
-spec fn awaits(view: View, helper: ProcessId) -> Bool {
-  not view.request.is_met() and view.request.pending.has(helper)
-}
-
 spec fn was_sent(sent: Set<Signal>, from: ProcessId, to: ProcessId, purpose: Purpose) -> Bool {
   sent.has(:probe(Probe { from, to, purpose }))
 }
