@@ -4,7 +4,9 @@ import ../participant { Participant, Signal, Verdict }
 import ../process { View }
 import ../request { ProcessId }
 import ../tally { Finding, Probe, Purpose, Tally }
-import ./deadlock { Views, awaits, is_deadlock, is_granted, is_way_out, owed_by, pending }
+import ./deadlock {
+  Views, awaits, is_deadlock, is_granted, is_wait_chain, is_way_out, owed_by, pending,
+}
 
 part step, replies, tallies, verdicts
 
@@ -13,10 +15,12 @@ pub type Investigation { world: World, depths: ProofOnly<SpecMap<ProcessId, Dept
   claim replies_hold(@world, @depths)
   claim tallies_hold(@world)
   claim waves_hold(@world)
+  claim frees_no_deadlock(@world)
 
 // `views` has the view that each process freezes, if a probe ever reaches it.
 pub fn Investigation.new(views: Views, initiator: ProcessId) -> Investigation {
   require views.has(initiator)
+  claim identical(result.world.views, views) and result.world.initiator == initiator
 
   var world = World { views, initiator, parts: participants(views, initiator), sent: Set() }
   start(edit world.parts[initiator], edit world.sent, proof_only(views))
@@ -31,6 +35,7 @@ pub fn Investigation.sent(self) -> List<Signal> { @world.sent.keys() }
 
 pub fn Investigation.deliver(edit self, signal: Signal) {
   require @world.sent.has(signal), @world.parts.has(signal.recipient())
+  claim identical(@world.views, old @world.views) and @world.initiator == old @world.initiator
 
   spec before = @world
   spec depths = @depths
@@ -38,6 +43,7 @@ pub fn Investigation.deliver(edit self, signal: Signal) {
   proof replies_are_kept(before, signal, @world, depths)
   proof tallies_are_kept(before, signal, @world)
   proof waves_are_kept(before, signal, @world, depths)
+  proof deadlocks_are_kept(before, signal, @world)
   @depths = proof_only(next_depths(before, signal, depths))
 }
 
@@ -61,6 +67,19 @@ pub fn Investigation.verdict(self) -> Verdict? {
     every id, finding in named { is_right(@world.views, named.keys(), id, finding) }
   }
 
+  // Every deadlocked process that the initiator waits for, however indirectly, is named. So is the
+  // initiator, if it's deadlocked.
+  claim every group: List<ProcessId> {
+    every chain: List<ProcessId> {
+      if result is some(named)
+          and is_deadlock(@world.views, group)
+          and is_wait_chain(@world.views, chain)
+          and chain.first() == @world.initiator {
+        every id in chain { named.has(id) or not group.has(id) }
+      }
+    }
+  }
+
   verdict = try @world.parts[@world.initiator].verdict()
   proof all_is_seen(@world, @depths)
   prove every id, finding in verdict { is_right(@world.views, verdict.keys(), id, finding) } by {
@@ -74,6 +93,14 @@ pub fn Investigation.verdict(self) -> Verdict? {
     }
   } by {
     deadlock.deadlock_has_no_way_out(@world.views, verdict.keys(), order, order.size)
+  }
+
+  prove every chain: List<ProcessId> {
+    if is_wait_chain(@world.views, chain) and chain.first() == @world.initiator {
+      every id in chain { @world.is_named(id) or @world.is_free(id) }
+    }
+  } by {
+    chain_is_judged(@world, chain, chain.size)
   }
 
   verdict
@@ -155,7 +182,7 @@ fn participants(views: Views, initiator: ProcessId) -> Map<ProcessId, Participan
 fn start(edit part: Participant, edit sent: Set<Signal>, views: ProofOnly<Views>) {
   proved require sent.is_empty(), views.has(part.tally.me)
   proved require is_fresh(part, part.tally.me, part.tally.me, views[part.tally.me])
-  claim tally_holds(part, sent, views)
+  claim tally_holds(part, sent, views) and identical(part.tally.request, old part.tally.request)
   claim part.tally.me == old part.tally.me and part.is_initiator() and part.held is none
   claim every signal in sent {
     signal is :probe(probe) and probe.from == part.tally.me and part.unanswered.has(probe)

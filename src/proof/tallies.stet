@@ -143,6 +143,13 @@ spec fn waves_hold(world: World) -> Bool {
   world.is_first_wave_over() or every _, part in world.parts { not part.tally.has_polled }
 }
 
+proof fn sender_is_justified(world: World, probe: Probe) {
+  require tallies_hold(world)
+  claim if world.sent.has(:probe(probe)) {
+    world.parts.has(probe.from) and is_justified(probe, world.parts[probe.from].tally, world.views)
+  }
+}
+
 proof fn signal_is_expected(world: World, signal: Signal) {
   require tallies_hold(world),
     waves_hold(world),

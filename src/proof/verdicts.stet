@@ -115,3 +115,70 @@ proof fn subset_size(subset: Set<ProcessId>, whole: Set<ProcessId>) {
   pigeonhole(chosen, id => id, subset.keys())
   pigeonhole(subset.keys(), id => id, chosen)
 }
+
+spec fn frees_no_deadlock(world: World) -> Bool {
+  every group: List<ProcessId> {
+    if is_deadlock(world.views, group) {
+      every id in group { not world.is_free(id) }
+    }
+  }
+}
+
+proof fn deadlocks_are_kept(before: World, signal: Signal, after: World) {
+  require is_delivery(before, signal, after), frees_no_deadlock(before)
+  require tallies_hold(before), tallies_hold(after)
+  claim frees_no_deadlock(after)
+
+  me = signal.recipient()
+  prove every group: List<ProcessId> {
+    if is_deadlock(after.views, group) and group.has(me) { not after.is_free(me) }
+  } by {
+    member_stays_short(before, signal, after, group)
+  }
+}
+
+proof fn member_stays_short(before: World, signal: Signal, after: World, group: [ProcessId]) {
+  require is_delivery(before, signal, after), tallies_hold(before), tallies_hold(after)
+  require is_deadlock(before.views, group), group.has(signal.recipient())
+  require every id in group { not before.is_free(id) }
+  claim not after.is_free(signal.recipient())
+
+  me = signal.recipient()
+  left = after.parts[me].tally.request.pending
+  owing = pending(before.views, me)
+    .filter(helper => group.has(helper) and not is_granted(before.views, helper, me))
+  prove every helper in owing { left.has(helper) } by {
+    owed_grant_stays_pending(before, signal, after, helper)
+  }
+
+  pigeonhole(owing, id => id, left.keys())
+}
+
+proof fn owed_grant_stays_pending(before: World, signal: Signal, after: World, helper: ProcessId) {
+  require is_delivery(before, signal, after), tallies_hold(before)
+  require pending(before.views, signal.recipient()).has(helper)
+  require not before.is_free(helper), not is_granted(before.views, helper, signal.recipient())
+  claim after.parts[signal.recipient()].tally.request.pending.has(helper)
+
+  me = signal.recipient()
+  grant = Probe { from: helper, to: me, purpose: :pretend_grant }
+  sender_is_justified(before, grant)
+  prove not before.sent.has(:probe(grant))
+  prove not before.has_seen(grant)
+  prove not after.has_seen(grant)
+}
+
+proof fn chain_is_judged(world: World, chain: [ProcessId], count: Int) {
+  require tallies_hold(world), world.is_finished(), 1 <= count <= chain.size
+  require is_wait_chain(world.views, chain), chain[0] == world.initiator
+  claim world.is_polled(chain[count - 1])
+  claim every at in 0..count { world.is_named(chain[at]) or world.is_free(chain[at]) }
+  decreases count
+
+  if count > 1 {
+    chain_is_judged(world, chain, count - 1)
+    poll_spreads(world, chain[count - 2], chain[count - 1])
+  }
+
+  named_if_short(world, chain[count - 1])
+}
