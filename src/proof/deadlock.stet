@@ -57,6 +57,7 @@ pub spec fn awaits(view: View, helper: ProcessId) -> Bool {
   request.asked - request.pending.size < request.needed and request.pending.has(helper)
 }
 
+// The first member to proceed would have needed a grant from an earlier one.
 pub proof fn deadlock_has_no_way_out(
   views: Views,
   group: [ProcessId],
@@ -71,7 +72,6 @@ pub proof fn deadlock_has_no_way_out(
     deadlock_has_no_way_out(views, group, order, count - 1)
     waiter = order[count - 1]
     running = order[..count - 1]
-    prove can_gather(views, running, waiter)
     counts_overlap(
       pending(views, waiter),
       helper => group.has(helper) and not is_granted(views, helper, waiter),

@@ -1,5 +1,7 @@
 // One investigation as a whole, on the worst possible network. The participants are the program's
 // own. Any signal that was ever sent can be delivered next, any number of times or never.
+//
+// The command doesn't use this module. It's here for the claims on `Investigation.verdict`.
 import ../participant { Participant, Signal, Verdict }
 import ../process { View }
 import ../request { ProcessId }
@@ -114,6 +116,7 @@ spec fn is_right(views: Views, named: [ProcessId], id: ProcessId, finding: Findi
     and finding.asked - finding.lost < finding.needed
 }
 
+// This has no claims of its own, so that lemmas can compare it before and after a delivery.
 data World {
   views: Views,
   initiator: ProcessId,

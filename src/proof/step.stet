@@ -33,8 +33,7 @@ spec fn counted_helper(was: Participant, signal: Signal) -> ProcessId? {
   if counts { probe.from } else { none }
 }
 
-// The process that this signal notifies on behalf of, if it `is_served` at once, or else if it
-// isn't.
+// The signal is a new notice from this waiter, which gets a pretend grant at once if `is_served`.
 spec fn is_new_waiter(
   was: Participant,
   signal: Signal,

@@ -139,6 +139,7 @@ spec fn tallies_hold(world: World) -> Bool {
     })
 }
 
+// Nobody is polled while a pretend grant could still change a tally.
 spec fn waves_hold(world: World) -> Bool {
   world.is_first_wave_over() or every _, part in world.parts { not part.tally.has_polled }
 }
@@ -159,7 +160,6 @@ proof fn signal_is_expected(world: World, signal: Signal) {
 
   if signal is :probe(probe) {
     sender = world.parts[probe.from].tally
-    prove is_justified(probe, sender, world.views)
     prove if probe.purpose is :poll {
       world.has_seen(Probe { ..probe, purpose: :notify(sender.view.request.number) })
     }

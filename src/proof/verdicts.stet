@@ -50,6 +50,8 @@ proof fn poll_spreads(world: World, waiter: ProcessId, helper: ProcessId) {
 
   poll = Probe { from: waiter, to: helper, purpose: :poll }
   prove world.sent.has(:probe(poll))
+
+  // Every probe has been seen, so the helper has acted on this one.
   prove is_handled(poll, world.parts[helper].tally, world.sent)
 }
 
