@@ -17,3 +17,19 @@
 5. Simultaneous investigations never share tallies.
 6. An investigation with an unanswered probe gives no verdict.
 7. Lost and repeated messages only delay a verdict, as long as each link lets something through.
+
+## Other rules
+- A running process is assumed to grant in the end, even a request that hasn't reached it yet.
+- "No deadlock" is about the processes that the investigation reached, at the time it began. A
+  deadlock that forms while it runs may or may not be named, depending on the seed.
+- A helper whose grant is still in transit is probed too, so a deadlock behind it is named.
+- A request needs from one to all of its helpers, and can't list one twice. It may list the process
+  that makes it, which can't grant until it's running again.
+- A repeated grant, or one for a request that's over, is allowed and changes nothing.
+- A line that could never run is an error, and then no verdict or trace is printed.
+- An investigation never times out. "No verdict" means that nothing more can get through, and lists
+  the processes that owe the initiator a reply. The cut may be further along.
+- The monitor's links can't be cut, but they lose and repeat packets like any other.
+- Names are case-sensitive, and are made of letters, digits, `_`, `-` and `.`.
+- Investigations are printed in script order, and processes in the order that they're first named.
+- Nodes keep every investigation until the run ends, so memory grows with each one.
