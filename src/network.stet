@@ -37,6 +37,9 @@ fn Link.new(one: ProcessId, other: ProcessId) -> Link {
   Link { low: min(one, other), high: max(one, other) }
 }
 
+// A message that met a cut link. It isn't resent before the end of its delay, if it has one.
+type Stopped { message: Message, departure: Time }
+
 pub type Network {
   conditions: Conditions,
   rng: Rng,
@@ -46,7 +49,7 @@ pub type Network {
   scheduled_count: Size = 0,
   // Each cut link, with the messages whose timers are stopped until it heals. Resending those would
   // be in vain, and so the queue runs empty exactly when nothing more can get through.
-  cuts: Map<Link, List<Message>> = Map(),
+  cuts: Map<Link, List<Stopped>> = Map(),
 }
 
 pub fn Network.new(conditions: Conditions) -> Network {
@@ -57,7 +60,7 @@ pub fn Network.new(conditions: Conditions) -> Network {
 pub fn Network.send(edit self, packet: Packet, delay: Ticks = 0) {
   departure = @now + delay
   link = Link(packet.sender(), packet.recipient())
-  if packet is :message(message) { @set_timer(message, link, departure + resend_after) }
+  if packet is :message(message) { @set_timer(message, link, departure) }
   if @cuts.has(link) or @happens(@conditions.loss) {
     @record(packet, :lost)
     return
@@ -76,7 +79,7 @@ pub fn Network.cut(edit self, one: ProcessId, other: ProcessId) {
 
 pub fn Network.heal(edit self, one: ProcessId, other: ProcessId) {
   stopped = @cuts.swap_remove(Link(one, other)) else return
-  for message in stopped { @schedule(@now, :timer(message)) }
+  for each in stopped { @schedule(max(@now, each.departure), :timer(each.message)) }
 }
 
 // Moves the clock to the next event and returns it. If the deadline comes first, the clock stops
@@ -93,11 +96,11 @@ pub fn Network.advance(edit self, deadline: Time? = none) -> Event? {
   next.event
 }
 
-fn Network.set_timer(edit self, message: Message, link: Link, at: Time) {
+fn Network.set_timer(edit self, message: Message, link: Link, departure: Time) {
   if edit @cuts.get(link) is some(stopped) {
-    stopped.push(message)
+    stopped.push(Stopped { message, departure })
   } else if @conditions.loss < 100 {  // Total loss is like a cut that never heals.
-    @schedule(at, :timer(message))
+    @schedule(departure + resend_after, :timer(message))
   }
 }
 

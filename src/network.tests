@@ -56,3 +56,14 @@ test "a delay holds back a packet and its timer, and the clock stops at a deadli
   expect network.advance(50) == :timer(numbered(1))
   expect network.advance(70) is none and network.now == 70
 }
+
+test "healing a link doesn't cut a delay short" {
+  var network = Network(Conditions {})
+  network.cut(a, b)
+  network.send(:message(numbered(1)), delay: 500)
+  healed_at = each(0, 499, 500, 900)
+  expect network.advance(healed_at) is none
+  network.heal(a, b)
+  expect network.advance() == :timer(numbered(1))
+  expect network.now == max(healed_at, 500)
+}
