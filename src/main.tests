@@ -80,6 +80,29 @@ test "the verdict comes once the link heals" with scenarios {
     """)
 }
 
+test "a grant that was sent over a cut link counts as in transit" with scenarios {
+  // The delay outlasts the investigation, so a never sees the grant.
+  script_text = """
+    request a 1 of b
+    wait
+    cut a b
+    grant b to a delay 100000
+    request b 1 of a
+    investigate a
+    wait
+    """
+
+  if each(false, true) {
+    expect_answer("{script_text}\nheal a b", 0, "investigation by a (line 6): no deadlock")
+  } else {
+    expect_answer(
+      script_text,
+      3,
+      "investigation by a (line 6): no verdict, as probes to b are unanswered",
+    )
+  }
+}
+
 test "a stalled investigation doesn't hold up another" with scenarios {
   expect_answer("{cut_link}request d 1 of d\ninvestigate d", 1, """
     investigation by a (line 6): no verdict, as probes to b are unanswered

@@ -1,6 +1,9 @@
 import random { Rng }
 import ./model { Stuck, Wait }
+import ./network { Percent }
+import ./node { Message }
 import ./script { Action }
+import ./tally { Probe }
 
 // A random history, played on the simulation and on the model side by side.
 type Trial {
@@ -8,13 +11,13 @@ type Trial {
   rng: Rng,
   waits: List<Wait>,
   asked: Set<(Int, Int)> = Set(),  // Each waiter, with each helper that it has ever asked.
-  cut: (ProcessId, ProcessId)? = none,
+  cuts: Set<(Int, Int)> = Set(),
   stuck_at_start: List<Map<Int, Stuck>> = [],  // One for each investigation.
 }
 
 fn Trial.new(process_count: Size, conditions: Conditions) -> Trial {
   Trial {
-    simulation: Simulation(process_count, conditions),
+    simulation: Simulation(process_count, Conditions { ..conditions, is_traced: true }),
     rng: random.stream(conditions.seed, 1),
     waits: List.filled(process_count, Wait {}),
   }
@@ -22,13 +25,40 @@ fn Trial.new(process_count: Size, conditions: Conditions) -> Trial {
 
 fn Trial.perform(edit self, action: Action) { @simulation.perform(Step { line_number: 1, action }) }
 
+fn Trial.is_cut(self, one: Int, other: Int) -> Bool {
+  @cuts.has((one, other)) or @cuts.has((other, one))
+}
+
+// For a request or a grant that the model allows. Returns false if it's refused, which only a cut
+// can excuse.
+fn Trial.attempt(edit self, action: Action) -> Bool {
+  @perform(action) catch refusal {
+    expect match refusal {
+      :blocked(id) => {
+        wait = @waits[Int(id)]
+        Wait {
+          ..wait,
+          granted: wait.granted.filter(helper => not @is_cut(Int(id), helper)),
+        }.is_blocked()
+      }
+      :request_lost(waiter, helper) => @is_cut(Int(waiter), Int(helper))
+      :never_asked(_, _) => false
+    }
+
+    return false
+  }
+
+  true
+}
+
 fn Trial.take_random_step(edit self) {
   actor = @rng.below(@waits.size)
-  match @rng.below(12) {
+  match @rng.below(14) {
     0..=2 => @request(actor)
     3..=7 => @grant(actor)
     8 => @investigate(if @rng.chance(0.2) { none } else { ProcessId(actor) })
-    9 => @cut_link(actor)
+    9 => @cut_link(actor, @rng.below(@waits.size))
+    10 | 11 => @heal_link()
     else => @perform(:wait(@rng.below(25)))
   }
 }
@@ -37,21 +67,36 @@ fn Trial.request(edit self, waiter: Int) {
   if @waits[waiter].is_blocked() { return }
   helper_count = @rng.between(1, 4)
   helpers = @rng.sample(List.filled_by(@waits.size, id => Int(id)), helper_count)
-  needed = @rng.between(1, helpers.size)
-  @waits[waiter] = Wait { needed, helpers }
-  @asked.extend(helpers.map(helper => (waiter, helper)))
-  @heal()
-  @perform(:request(ProcessId(waiter), needed, Set.of(helpers.map(id => ProcessId(id)))))
+  @ask(waiter, @rng.between(1, helpers.size), helpers)
 }
 
-// The grant may be a repeat, or answer a request that's over.
+fn Trial.ask(edit self, waiter: Int, needed: Size, helpers: List<Int>) {
+  var after = copy @waits
+  after[waiter] = Wait { needed, helpers }
+
+  // Most requests that would deadlock are passed over, or a history would soon stand still.
+  if model.deadlocked(after).has(waiter) and @rng.chance(0.8) { return }
+  ids = Set.of(helpers.map(id => ProcessId(id)))
+  if not @attempt(:request(ProcessId(waiter), needed, ids)) { return }
+  @waits = after
+  @asked.extend(helpers.map(helper => (waiter, helper)))
+}
+
+// The grant may be a repeat, answer a request that's over, or be sent over a cut link.
 fn Trial.grant(edit self, helper: Int) {
   if @waits[helper].is_blocked() { return }
   (waiter, _) = @rng.choice(@asked.keys().filter(pair => pair.1 == helper)) else return
-  @waits[waiter].granted.push(helper)
+  if @rng.chance(0.2) {
+    @perform(:wait(10))  // The request may still be on its way.
+    @cut_link(helper, waiter)
+  }
+
   delay = if @rng.chance(0.3) { @rng.below(300) } else { 0 }
-  @heal()
-  @perform(:grant(ProcessId(helper), ProcessId(waiter), delay))
+  if not @attempt(:grant(ProcessId(helper), ProcessId(waiter), delay)) { return }
+  @waits[waiter].granted.push(helper)
+
+  // This closes a circle that only the grant behind the cut can break.
+  if @is_cut(helper, waiter) and @rng.chance(0.5) { @ask(helper, 1, [waiter]) }
 }
 
 fn Trial.investigate(edit self, initiator: ProcessId?) {
@@ -59,16 +104,16 @@ fn Trial.investigate(edit self, initiator: ProcessId?) {
   @perform(:investigate(initiator))
 }
 
-fn Trial.cut_link(edit self, one: Int) {
-  @heal()
-  link = (ProcessId(one), ProcessId(@rng.below(@waits.size)))
-  @cut = link
-  @perform(:cut(link.0, link.1))
+fn Trial.cut_link(edit self, one: Int, other: Int) {
+  if not @is_cut(one, other) { @cuts.add((one, other)) }
+  @perform(:cut(ProcessId(one), ProcessId(other)))
 }
 
-// A cut lasts until the next request or grant, which might be refused otherwise.
-fn Trial.heal(edit self) {
-  if @cut.take() is some((one, other)) { @perform(:heal(one, other)) }
+// The link may be whole already.
+fn Trial.heal_link(edit self) {
+  (one, other) = @rng.choice(@cuts.keys()) else (0, 1)
+  @cuts.swap_remove((one, other))
+  @perform(:heal(ProcessId(other), ProcessId(one)))
 }
 
 fn as_stuck(verdict: Verdict) -> Map<Int, Stuck> {
@@ -99,38 +144,117 @@ fn Trial.check_verdicts(self) {
   }
 }
 
+// Waits until nothing more can be delivered. Then goes by what the network carried, and not by what
+// the nodes recorded, to see which investigations are stalled and why.
+fn Trial.settle(edit self) {
+  @perform(:wait(none))
+  @check_verdicts()
+
+  var has_arrived = Map<Message, Bool>()
+  for entry in @simulation.network.trace {
+    :message(message) = entry.packet else continue
+    edit arrived = has_arrived.get_or_insert(message, false)
+    arrived = arrived or entry.fate is :delivered
+  }
+
+  var unanswered = Map<InvestigationId, Set<Probe>>(), is_held_up = Set<InvestigationId>()
+  for message, arrived in has_arrived {
+    expect arrived or @is_cut(Int(message.from), Int(message.to))
+    :signal(investigation, signal) = message.body else continue
+    if not arrived { is_held_up.add(investigation) }
+    edit probes = unanswered.get_or_insert(investigation, Set())
+    match signal {
+      :probe(probe) => { probes.add(probe) }
+      :reply(probe) => if arrived { probes.swap_remove(probe) }
+    }
+  }
+
+  for at, outcome in @simulation.outcomes() {
+    investigation = @simulation.line_numbers.key_at(at)
+    probes = unanswered.get(investigation)?.keys() else []
+    owing = probes.filter(probe => probe.from == investigation.initiator).map(probe => probe.to)
+    expect match outcome.conclusion {
+      :verdict(_) => probes.is_empty()
+      :no_verdict(listed) =>
+        is_held_up.has(investigation) and not owing.is_empty() and listed == Set.of(owing)
+    }
+  }
+}
+
+// The model, if only the grants that have arrived counted.
+fn Trial.waits_without_transit(self) -> List<Wait> {
+  List.filled_by(@waits.size, id => {
+    pending = @simulation.nodes[id].process.view.request.pending
+    Wait { ..@waits[id], granted: @waits[id].granted.filter(by => not pending.has(ProcessId(by))) }
+  })
+}
+
+// What a history came to, so that a test can tell that it has tried each of these.
+type Ending = deadlock | no_deadlock | stalled | several_cuts | grant_behind_cut_matters
+
+fn play_history(process_count: Size, step_count: Int, conditions: Conditions) -> Set<Ending> {
+  var trial = Trial(process_count, conditions), endings = Set<Ending>()
+  for _ in 0..step_count {
+    trial.take_random_step()
+    trial.check_verdicts()
+  }
+
+  // Nothing changes from here on, so for these the two truths are the same.
+  for id in 0..process_count { trial.investigate(ProcessId(id)) }
+  trial.investigate(none)
+  trial.settle()
+
+  stuck = model.deadlocked(trial.waits)
+  endings.add(if stuck.is_empty() { :no_deadlock } else { :deadlock })
+  if trial.simulation.outcomes().any(outcome => outcome.conclusion is :no_verdict(_)) {
+    endings.add(:stalled)
+  }
+
+  if trial.cuts.size > 1 { endings.add(:several_cuts) }
+  if model.deadlocked(trial.waits_without_transit()) != stuck {
+    endings.add(:grant_behind_cut_matters)
+  }
+
+  while not trial.cuts.is_empty() {
+    trial.heal_link()
+    trial.settle()
+  }
+
+  outcomes = trial.simulation.outcomes()
+  expect outcomes.all(outcome => outcome.conclusion is :verdict(_))
+  expect outcomes.last()?.conclusion is some(:verdict(everyone)) and as_stuck(everyone) == stuck
+
+  // Real grants alone decide who is running.
+  for id, wait in trial.waits {
+    expect trial.simulation.nodes[id].process.is_blocked() == wait.is_blocked()
+  }
+
+  endings
+}
+
 test "verdicts match the model while requests, grants, faults and investigations overlap" {
   process_count = each(2, 3, 5, 9)
   (loss, repeat) = each((0, 0), (0, 100), (25, 25), (60, 10))
-  var with_deadlock = 0, without_deadlock = 0
+  var endings = Set<Ending>()
   for seed in 0..120 {
-    var trial =
-      Trial(process_count, Conditions { seed: seed + 1000 * (loss + repeat), loss, repeat })
-    for _ in 0..seed {
-      trial.take_random_step()
-      trial.check_verdicts()
-    }
-
-    // Nothing changes from here on, so for these the two truths are the same.
-    for id in 0..process_count { trial.investigate(ProcessId(id)) }
-    trial.investigate(none)
-    trial.heal()
-    trial.perform(:wait(none))
-    trial.check_verdicts()
-    outcomes = trial.simulation.outcomes()
-    expect outcomes.all(outcome => outcome.conclusion is :verdict(_))
-
-    // Real grants alone decide who is running.
-    for id, wait in trial.waits {
-      expect trial.simulation.nodes[id].process.is_blocked() == wait.is_blocked()
-    }
-
-    stuck = model.deadlocked(trial.waits)
-    expect outcomes.last()?.conclusion is some(:verdict(everyone)) and as_stuck(everyone) == stuck
-    if stuck.is_empty() { without_deadlock += 1 } else { with_deadlock += 1 }
+    conditions = Conditions { seed: seed + 1000 * (loss + repeat), loss, repeat }
+    endings.add_all(play_history(process_count, seed, conditions))
   }
 
-  expect with_deadlock > 0 and without_deadlock > 0
+  expect endings == Set.of(Ending.all)
+}
+
+type Cast = Int where 2 <= it <= 7
+type Loss = Int where 0 <= it <= 70
+
+test "and so they do from any seed" (
+  cast: Cast,
+  steps: u8,
+  seed: u32,
+  loss: Loss,
+  repeat: Percent,
+) {
+  _ = play_history(cast, steps, Conditions { seed, loss, repeat })
 }
 
 fn refusal(text: Str) -> Text? {
