@@ -1,4 +1,5 @@
 import server/scenarios { CommandResult, run_command }
+import ./standstill { Standstill }
 
 const harmless_circle: Str = embed "../examples/harmless-circle.txt"
 const grant_in_transit: Str = embed "../examples/grant-in-transit.txt"
@@ -109,6 +110,37 @@ test "a stalled investigation doesn't hold up another" with scenarios {
     investigation by d (line 8): 1 process deadlocked
       d is 1 reply short: it needs 1 of 1, and 1 can never come
     """)
+}
+
+// Returns the exit code.
+fn check_standstill(seed: Int, faults: Str) -> u8 {
+  drawn = Standstill(seed)
+  input = drawn.lines.join("\n")
+  options = "--seed {seed} {faults}"
+  stdout = drawn.expected_output(run_command("--trace {options}", input: input).stdout)
+  exit_code: u8 = if stdout.contains("deadlocked") {
+    1
+  } else if stdout.contains("no verdict") {
+    3
+  } else {
+    0
+  }
+
+  expect run_command(options, input: input) == CommandResult { exit_code, stdout }
+  exit_code
+}
+
+test "drawn scripts that end with links cut print just what the model says" with scenarios {
+  faults = each("", "--loss 40 --repeat 40")
+  with_tool(() => {
+    var exit_codes = Set<u8>()
+    for seed in 0..200 { exit_codes.add(check_standstill(seed, faults)) }
+    expect exit_codes.keys().sorted() == [0, 1, 3]
+  })
+}
+
+test "and so they do from any seed" (seed: u32) with scenarios {
+  with_tool(() => { _ = check_standstill(seed, "--loss 20 --repeat 20") })
 }
 
 test "the longest waits don't overflow the clock" with scenarios {

@@ -1,0 +1,124 @@
+// A drawn script that comes to a standstill, often with links still cut, and what the command
+// should print for it. This uses nothing of the program's.
+import random { Rng }
+import ./model { Wait }
+
+// These are out of alphabetical order, since processes are listed as they're first named.
+const names: List<Text> = ["web", "auth", "queue", "db", "cache"]
+
+pub type Standstill {
+  pub readonly lines: List<Text> = [],
+  sent: List<Wait>,     // With every grant that was sent.
+  arrived: List<Wait>,  // Without those that met a cut link.
+  cuts: Set<(Int, Int)> = Set(),
+}
+
+// Each process in turn grants some of the requests so far, and then may make its own. The script
+// ends with an investigation by each process, and one of everyone.
+pub fn Standstill.new(seed: Int) -> Standstill {
+  var rng = random.new(seed)
+  ids = List.filled_by(rng.between(2, names.size), id => Int(id))
+  waits = List.filled(ids.size, Wait {})
+  var drawn = Standstill { sent: waits, arrived: waits }
+  for id in 1..ids.size { drawn.lines.push("heal {names[0]} {names[id]}") }  // Names them in order.
+  for id in ids {
+    for waiter in 0..id {
+      if drawn.sent[waiter].helpers.has(id) and rng.chance(0.4) {
+        drawn.grant(id, waiter, edit rng)
+      }
+    }
+
+    if rng.chance(0.85) { drawn.request(id, ids, edit rng) }
+  }
+
+  for _ in 0..rng.below(3) {
+    pair = rng.sample(ids, 2)
+    drawn.cut(pair[0], pair[1])
+  }
+
+  for id in ids { drawn.lines.push("investigate {names[id]}") }
+  drawn.lines.push("investigate")
+  drawn
+}
+
+fn Standstill.request(edit self, waiter: Int, ids: [Int], edit rng: Rng) {
+  helper_count = rng.between(1, 3)
+  helpers = rng.sample(ids, helper_count)
+  wait = Wait { needed: rng.between(1, helpers.size), helpers }
+  @sent[waiter] = wait
+  @arrived[waiter] = wait
+  @lines.push("request {names[waiter]} {wait.needed} of {helpers.map(id => names[id]).join(" ")}")
+  @lines.push("wait")
+}
+
+fn Standstill.grant(edit self, helper: Int, waiter: Int, edit rng: Rng) {
+  if rng.chance(0.3) { @cut(helper, waiter) } else { @arrived[waiter].granted.push(helper) }
+  @sent[waiter].granted.push(helper)
+  @lines.push("grant {names[helper]} to {names[waiter]}")
+  @lines.push("wait")
+}
+
+fn Standstill.cut(edit self, one: Int, other: Int) {
+  @cuts.extend([(one, other), (other, one)])
+  @lines.push("cut {names[one]} {names[other]}")
+}
+
+// Who owes a reply depends on the order of the packets, so that's read from the trace.
+pub fn Standstill.expected_output(self, trace_text: Str) -> Text {
+  packets = Set.of(trace_text.lines().map(line => copy line[6..]))
+  first_line = @lines.size - @sent.size
+  var output = ""
+  for id in 0..@sent.size {
+    output.add("investigation by {names[id]} (line {first_line + id}): ")
+    output.add(@conclusion(id, packets))
+  }
+
+  output + "investigation of everyone (line {@lines.size}): {@conclusion(none, packets)}"
+}
+
+fn Standstill.conclusion(self, initiator: Int?, packets: Set<Text>) -> Text {
+  everyone = List.filled_by(@sent.size, id => Int(id))
+  reached = if initiator is some(id) { model.reached(@arrived, id) } else { Set.of(everyone) }
+  stuck = model.deadlocked(@sent).filter((id, _) => reached.has(id))
+
+  // Probes go from each blocked process to its helpers, and from each deadlocked one to the
+  // initiator.
+  is_stalled = reached.any(id => everyone.any(helper => @is_cut_off(id, helper)))
+    or (initiator is some(first) and stuck.any((id, _) => @cuts.has((id, first))))
+  if is_stalled {
+    name = if initiator is some(id) { copy names[id] } else { "(monitor)" }
+    owing = everyone.filter(id => owes_reply(names[id], name, packets))
+    expect not owing.is_empty()
+    if initiator is some(first) {
+      expect everyone.all(helper => owing.has(helper) or not @is_cut_off(first, helper))
+    }
+
+    return "no verdict, as probes to {owing.map(id => names[id]).join(", ")} are unanswered\n"
+  }
+
+  if stuck.is_empty() { return "no deadlock\n" }
+  var text = "{stuck.size} process{if stuck.size > 1 { "es" } else { "" }} deadlocked\n"
+  for id, found in stuck {
+    text.add("  {names[id]} is {found.short} {if found.short > 1 { "replies" } else { "reply" }} ")
+    text.add("short: it needs {@sent[id].needed} of {@sent[id].helpers.size}, ")
+    text.add("and {found.lost} can never come\n")
+  }
+
+  text
+}
+
+fn Standstill.is_cut_off(self, waiter: Int, helper: Int) -> Bool {
+  wait = @arrived[waiter]
+  wait.is_blocked()
+    and wait.helpers.has(helper)
+    and not wait.granted.has(helper)
+    and @cuts.has((waiter, helper))
+}
+
+fn owes_reply(name: Str, initiator: Str, packets: Set<Text>) -> Bool {
+  ["notify", "pretend grant", "poll", "report"].any(purpose => {
+    probe = "{initiator} -> {name}: {purpose} [{initiator} #1]"
+    (packets.has(probe) or packets.has("{probe} (lost)"))
+      and not packets.has("{name} -> {initiator}: reply to {purpose} [{initiator} #1]")
+  })
+}
