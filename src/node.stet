@@ -35,15 +35,42 @@ pub type Node {
   pub readonly investigations_started: Size = 0,
   unconfirmed: Set<Message> = Set(),
 }
+  claim every method { freezes_once(old self, self) }
+
+// An investigation starts from the view that the process has just then, and keeps it for good.
+spec fn freezes_once(was: Node, now: Node) -> Bool {
+  (every investigation, _ in was.investigations { now.investigations.has(investigation) })
+    and every investigation, part in now.investigations {
+      if was.investigations.get(investigation) is some(earlier) {
+        identical(part.tally.view, earlier.tally.view)
+      } else {
+        identical(part.tally.view, was.process.view)
+      }
+    }
+}
+
+// Each message among the packets is resent from now on, and only a receipt puts an end to that.
+pub spec fn keeps_resending(was: Node, packets: [Packet], now: Node, confirmed: Message?) -> Bool {
+  every message: Message {
+    now.should_resend(message)
+      == (packets.has(:message(message)) or (was.should_resend(message) and confirmed != message))
+  }
+}
 
 pub fn Node.new(id: ProcessId) -> Node { Node { id } }
 
 pub fn Node.ask(edit self, needed: Size, helpers: Set<ProcessId>) -> List<Packet> {
+  claim identical(@investigations, old @investigations)
+  claim keeps_resending(old self, result, self, confirmed: none)
+
   number = @process.ask(needed, helpers)
   @send(helpers.map(to => Message { from: @id, to, body: :request(number) }))
 }
 
 pub fn Node.grant(edit self, waiter: ProcessId, number: RequestNumber) -> List<Packet> {
+  claim identical(@investigations, old @investigations)
+  claim keeps_resending(old self, result, self, confirmed: none)
+
   @process.grant(waiter, number)
   @send([Message { from: @id, to: waiter, body: :grant(number) }])
 }
@@ -55,6 +82,9 @@ pub fn Node.investigate(edit self) -> (InvestigationId, List<Packet>) {
   claim every other: InvestigationId {
     other == result.0 or identical(@investigations.get(other), (old @investigations).get(other))
   }
+
+  claim @investigations.has(result.0) and identical(@process, old @process)
+  claim keeps_resending(old self, result.1, self, confirmed: none)
 
   @investigations_started += 1
   investigation = InvestigationId { initiator: @id, number: @investigations_started }
@@ -72,6 +102,19 @@ pub fn Node.receive(edit self, packet: Packet) -> List<Packet> {
       or identical(@investigations.get(other), (old @investigations).get(other))
   }
 
+  // The node joins that one, if it hasn't yet.
+  claim every named: InvestigationId { @investigations.has(named) or not is_part_of(packet, named) }
+
+  // Only a real request or grant touches the process. A pretend grant leaves it alone.
+  claim is_real(packet) or identical(@process, old @process)
+
+  // Every message gets a receipt, even a repeat, since the first receipt may have been lost.
+  claim every message: Message {
+    result.has(:receipt(message)) == (packet == :message(message))
+  }
+
+  claim keeps_resending(old self, result, self, if packet is :receipt(of) { of } else { none })
+
   match packet {
     :message(message) => @handle(message) + [:receipt(message)]
     :receipt(message) => {
@@ -83,6 +126,10 @@ pub fn Node.receive(edit self, packet: Packet) -> List<Packet> {
 
 spec fn is_part_of(packet: Packet, investigation: InvestigationId) -> Bool {
   packet is :message(message) and message.body is :signal(named, _) and named == investigation
+}
+
+spec fn is_real(packet: Packet) -> Bool {
+  packet is :message(message) and message.body is :request(_) | :grant(_)
 }
 
 // Whatever carries a node's messages asks this a while after each one that it sends.
@@ -124,6 +171,10 @@ fn Node.send_signals(edit self, investigation: InvestigationId, signals: [Signal
 }
 
 fn Node.send(edit self, messages: [Message]) -> List<Packet> {
+  claim every packet: Packet {
+    result.has(packet) == (packet is :message(message) and messages.has(message))
+  }
+
   @unconfirmed.extend(messages)
   messages.map(message => :message(message))
 }
