@@ -23,11 +23,13 @@ pub spec fn owed_by(views: Views, group: [ProcessId], waiter: ProcessId) -> Int 
     .count(helper => group.has(helper) and not is_granted(views, helper, waiter))
 }
 
-// No member can get enough replies unless a member moves first.
+// This process can't get enough replies unless a member of the group moves first.
+pub spec fn is_short(views: Views, group: [ProcessId], id: ProcessId) -> Bool {
+  views.has(id) and views[id].request.asked - owed_by(views, group, id) < views[id].request.needed
+}
+
 pub spec fn is_deadlock(views: Views, group: [ProcessId]) -> Bool {
-  every id in group {
-    views.has(id) and views[id].request.asked - owed_by(views, group, id) < views[id].request.needed
-  }
+  every id in group { is_short(views, group, id) }
 }
 
 // The grants that have arrived, with those in transit and those that `running` could send, are
@@ -55,6 +57,49 @@ pub spec fn is_wait_chain(views: Views, chain: [ProcessId]) -> Bool {
 pub spec fn awaits(view: View, helper: ProcessId) -> Bool {
   request = view.request
   request.asked - request.pending.size < request.needed and request.pending.has(helper)
+}
+
+pub spec fn keeps_grants(was: View, now: View) -> Bool {
+  every waiter, number in was.granted {
+    now.granted.get(waiter) is some(latest) and latest >= number
+  }
+}
+
+// One process has a new view, which takes back none of its grants.
+pub spec fn is_update(before: Views, id: ProcessId, after: Views) -> Bool {
+  before.has(id)
+    and after.has(id)
+    and (every other: ProcessId {
+      other == id or identical(after.get(other), before.get(other))
+    })
+    and keeps_grants(before[id], after[id])
+}
+
+// What a waiter is owed now, it was owed before someone else's update too.
+pub proof fn was_short(
+  before: Views,
+  id: ProcessId,
+  after: Views,
+  group: [ProcessId],
+  waiter: ProcessId,
+) {
+  require is_update(before, id, after), waiter != id, is_short(after, group, waiter)
+  claim is_short(before, group, waiter)
+
+  count_implied(
+    pending(before, waiter),
+    helper => group.has(helper) and not is_granted(after, helper, waiter),
+    helper => group.has(helper) and not is_granted(before, helper, waiter),
+  )
+}
+
+pub proof fn count_implied(
+  ids: [ProcessId],
+  strict: fn(ProcessId) -> Bool,
+  loose: fn(ProcessId) -> Bool,
+) {
+  require every id in ids { loose(id) or not strict(id) }
+  claim ids.count(strict) <= ids.count(loose)
 }
 
 // The first member to proceed would have needed a grant from an earlier one.

@@ -7,19 +7,21 @@ import ../process { View }
 import ../request { ProcessId }
 import ../tally { Finding, Probe, Purpose, Tally }
 import ./deadlock {
-  Views, awaits, is_deadlock, is_granted, is_wait_chain, is_way_out, owed_by, pending,
+  Views, awaits, is_deadlock, is_granted, is_short, is_update, is_wait_chain, is_way_out,
+  keeps_grants, owed_by, pending,
 }
 
-part step, replies, tallies, verdicts
+part step, replies, tallies, reach, verdicts
 
 pub type Investigation { world: World, depths: ProofOnly<SpecMap<ProcessId, Depth>> }
   claim @world.parts.has(@world.initiator)
   claim replies_hold(@world, @depths)
   claim tallies_hold(@world)
   claim waves_hold(@world)
+  claim causes_hold(@world)
   claim frees_no_deadlock(@world)
 
-// `views` has the view that each process freezes, if a probe ever reaches it.
+// `views` has each process's view as the investigation begins.
 pub fn Investigation.new(views: Views, initiator: ProcessId) -> Investigation {
   require views.has(initiator)
   claim identical(result.world.views, views) and result.world.initiator == initiator
@@ -35,6 +37,17 @@ pub fn Investigation.new(views: Views, initiator: ProcessId) -> Investigation {
 
 pub fn Investigation.sent(self) -> List<Signal> { @world.sent.keys() }
 
+// A process that no probe has reached is still free to request, grant and be granted.
+pub fn Investigation.update(edit self, id: ProcessId, view: View) {
+  proved require @world.parts.has(id) and not @world.is_reached(id)
+  proved require keeps_grants(@world.views[id], view)
+  claim is_unreached_update(old @world, id, @world) and identical(@world.views[id], view)
+
+  spec before = @world
+  @world.update(id, view)
+  proof update_is_harmless(before, id, @world, @depths)
+}
+
 pub fn Investigation.deliver(edit self, signal: Signal) {
   require @world.sent.has(signal), @world.parts.has(signal.recipient())
   claim identical(@world.views, old @world.views) and @world.initiator == old @world.initiator
@@ -45,6 +58,7 @@ pub fn Investigation.deliver(edit self, signal: Signal) {
   proof replies_are_kept(before, signal, @world, depths)
   proof tallies_are_kept(before, signal, @world)
   proof waves_are_kept(before, signal, @world, depths)
+  proof causes_are_kept(before, signal, @world, depths)
   proof deadlocks_are_kept(before, signal, @world)
   @depths = proof_only(next_depths(before, signal, depths))
 }
@@ -99,7 +113,7 @@ pub fn Investigation.verdict(self) -> Verdict? {
 
   prove every chain: List<ProcessId> {
     if is_wait_chain(@world.views, chain) and chain.first() == @world.initiator {
-      every id in chain { @world.is_named(id) or @world.is_free(id) }
+      every id in chain { @world.is_judged(id) }
     }
   } by {
     chain_is_judged(@world, chain, chain.size)
@@ -148,10 +162,19 @@ spec fn is_delivery(before: World, signal: Signal, after: World) -> Bool {
     and tally_holds(after.parts[me], after.sent, after.views)
 }
 
+spec fn is_exact_delivery(before: World, signal: Signal, after: World) -> Bool {
+  me = signal.recipient()
+  before.parts.has(me)
+    and after.parts.has(me)
+    and tally_step(before.parts[me], signal, after.parts[me])
+    and probes_step(before.parts[me], before.sent, signal, after.sent)
+}
+
 fn World.deliver(edit self, signal: Signal) {
   proved require @sent.has(signal), @parts.has(signal.recipient())
   proved require tallies_hold(self), waves_hold(self)
   claim is_delivery(old self, signal, self)
+  claim is_exact_delivery(old self, signal, self)
 
   proof signal_is_expected(self, signal)
   me = signal.recipient()
@@ -167,6 +190,7 @@ spec fn is_fresh(part: Participant, me: ProcessId, initiator: ProcessId, view: V
     and identical(tally.view, view)
     and identical(tally.request, view.request)
     and not (tally.has_notified or tally.has_polled)
+    and tally.waiters.is_empty()
     and tally.findings.is_empty()
     and part.seen.is_empty()
     and part.unanswered.is_empty()
@@ -189,6 +213,16 @@ fn start(edit part: Participant, edit sent: Set<Signal>, views: ProofOnly<Views>
   claim part.tally.me == old part.tally.me and part.is_initiator() and part.held is none
   claim every signal in sent {
     signal is :probe(probe) and probe.from == part.tally.me and part.unanswered.has(probe)
+  }
+
+  claim part.tally.waiters.is_empty()
+  claim every probe: Probe {
+    if sent.has(:probe(probe)) {
+      match probe.purpose {
+        :notify(_) | :poll => awaits(part.tally.view, probe.to)
+        :pretend_grant | :report(_) => false
+      }
+    }
   }
 
   claim if part.tally.has_polled {

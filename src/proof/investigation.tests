@@ -12,3 +12,15 @@ test "delivering each signal in turn leads to a verdict" {
 
   expect investigation.verdict()?.keys() == [a, b]
 }
+
+test "a view that changes before the first probe arrives is the one that counts" {
+  var investigation = Investigation(Map.of_pairs([(a, waiting(1, [b])), (b, View {})]), a)
+  investigation.update(b, waiting(1, [a]))
+  var delivered = 0
+  while investigation.sent().get(delivered) is some(signal) {
+    investigation.deliver(signal)
+    delivered += 1
+  }
+
+  expect investigation.verdict()?.size == 2
+}

@@ -19,6 +19,10 @@ spec fn World.is_free(self, id: ProcessId) -> Bool {
   @parts.has(id) and @parts[id].tally.request.is_met()
 }
 
+spec fn World.is_judged(self, id: ProcessId) -> Bool {
+  @is_reached(id) and (@is_named(id) or @is_free(id))
+}
+
 proof fn named_if_short(world: World, id: ProcessId) {
   require tallies_hold(world), world.is_finished()
   claim world.is_named(id) == (world.is_polled(id) and not world.is_free(id))
@@ -118,31 +122,40 @@ proof fn subset_size(subset: Set<ProcessId>, whole: Set<ProcessId>) {
   pigeonhole(subset.keys(), id => id, chosen)
 }
 
+// The group is a deadlock, or would be if the members that haven't been reached never moved again.
+pub spec fn World.is_trapped(self, group: [ProcessId]) -> Bool {
+  every id in group { is_short(@views, group, id) or not @is_reached(id) }
+}
+
 spec fn frees_no_deadlock(world: World) -> Bool {
   every group: List<ProcessId> {
-    if is_deadlock(world.views, group) {
-      every id in group { not world.is_free(id) }
+    if world.is_trapped(group) {
+      every id in group { not (world.is_reached(id) and world.is_free(id)) }
     }
   }
 }
 
 proof fn deadlocks_are_kept(before: World, signal: Signal, after: World) {
   require is_delivery(before, signal, after), frees_no_deadlock(before)
-  require tallies_hold(before), tallies_hold(after)
+  require tallies_hold(before), tallies_hold(after), causes_hold(before)
+  require reaches(before, signal, after)
   claim frees_no_deadlock(after)
 
   me = signal.recipient()
   prove every group: List<ProcessId> {
-    if is_deadlock(after.views, group) and group.has(me) { not after.is_free(me) }
+    if after.is_trapped(group) {
+      every id in group { not (after.is_reached(id) and after.is_free(id)) }
+    }
   } by {
-    member_stays_short(before, signal, after, group)
+    prove before.is_trapped(group)
+    if group.has(me) { member_stays_short(before, signal, after, group) }
   }
 }
 
 proof fn member_stays_short(before: World, signal: Signal, after: World, group: [ProcessId]) {
   require is_delivery(before, signal, after), tallies_hold(before), tallies_hold(after)
-  require is_deadlock(before.views, group), group.has(signal.recipient())
-  require every id in group { not before.is_free(id) }
+  require causes_hold(before), is_short(before.views, group, signal.recipient())
+  require every id in group { not (before.is_reached(id) and before.is_free(id)) }
   claim not after.is_free(signal.recipient())
 
   me = signal.recipient()
@@ -157,9 +170,10 @@ proof fn member_stays_short(before: World, signal: Signal, after: World, group: 
 }
 
 proof fn owed_grant_stays_pending(before: World, signal: Signal, after: World, helper: ProcessId) {
-  require is_delivery(before, signal, after), tallies_hold(before)
+  require is_delivery(before, signal, after), tallies_hold(before), causes_hold(before)
   require pending(before.views, signal.recipient()).has(helper)
-  require not before.is_free(helper), not is_granted(before.views, helper, signal.recipient())
+  require not (before.is_reached(helper) and before.is_free(helper))
+  require not is_granted(before.views, helper, signal.recipient())
   claim after.parts[signal.recipient()].tally.request.pending.has(helper)
 
   me = signal.recipient()
@@ -174,7 +188,7 @@ proof fn chain_is_judged(world: World, chain: [ProcessId], count: Int) {
   require tallies_hold(world), world.is_finished(), 1 <= count <= chain.size
   require is_wait_chain(world.views, chain), chain[0] == world.initiator
   claim world.is_polled(chain[count - 1])
-  claim every at in 0..count { world.is_named(chain[at]) or world.is_free(chain[at]) }
+  claim every at in 0..count { world.is_judged(chain[at]) }
   decreases count
 
   if count > 1 {
