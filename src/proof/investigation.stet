@@ -19,6 +19,7 @@ pub type Investigation { world: World, depths: ProofOnly<SpecMap<ProcessId, Dept
   claim tallies_hold(@world)
   claim waves_hold(@world)
   claim causes_hold(@world)
+  claim is_rooted(@world)
   claim frees_no_deadlock(@world)
 
 // `views` has each process's view as the investigation begins.
@@ -59,6 +60,7 @@ pub fn Investigation.deliver(edit self, signal: Signal) {
   proof tallies_are_kept(before, signal, @world)
   proof waves_are_kept(before, signal, @world, depths)
   proof causes_are_kept(before, signal, @world, depths)
+  proof root_is_kept(before, signal, @world, depths)
   proof deadlocks_are_kept(before, signal, @world)
   @depths = proof_only(next_depths(before, signal, depths))
 }
@@ -96,10 +98,28 @@ pub fn Investigation.verdict(self) -> Verdict? {
     }
   }
 
+  // In fact it names every deadlocked process that it reached, and reaches all that those wait for.
+  claim every group: List<ProcessId> {
+    if result is some(named) and @world.is_trapped(group) {
+      every id in group { named.has(id) == @world.is_reached(id) }
+    }
+  }
+
+  claim if result is some(named) {
+    @world.has_spread() and every id, _ in named { @world.is_reached(id) }
+  }
+
   verdict = try @world.parts[@world.initiator].verdict()
   proof all_is_seen(@world, @depths)
   prove every id, finding in verdict { is_right(@world.views, verdict.keys(), id, finding) } by {
     finding_is_right(@world, verdict.keys(), id)
+  }
+
+  proof reached_are_polled(@world)
+  prove every id: ProcessId {
+    verdict.has(id) == (@world.is_reached(id) and not @world.is_free(id))
+  } by {
+    named_if_short(@world, id)
   }
 
   prove is_deadlock(@world.views, verdict.keys())

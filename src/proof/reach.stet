@@ -135,11 +135,12 @@ proof fn update_is_harmless(
 ) {
   require is_unreached_update(before, id, after), before.parts.has(before.initiator)
   require replies_hold(before, depths), tallies_hold(before), waves_hold(before)
-  require causes_hold(before), frees_no_deadlock(before)
+  require causes_hold(before), is_rooted(before), frees_no_deadlock(before)
   claim replies_hold(after, depths)
   claim tallies_hold(after)
   claim waves_hold(after)
   claim causes_hold(after)
+  claim is_rooted(after)
   claim frees_no_deadlock(after)
 
   prove every probe: Probe { after.has_seen(probe) == before.has_seen(probe) } by {
@@ -170,5 +171,75 @@ proof fn was_trapped(before: World, id: ProcessId, after: World, group: [Process
     if before.is_reached(member) { is_short(before.views, group, member) }
   } by {
     deadlock.was_short(before.views, id, after.views, group, member)
+  }
+}
+
+// No notice leads out of the group.
+spec fn is_closed(sent: Set<Signal>, group: [ProcessId]) -> Bool {
+  every probe: Probe {
+    if sent.has(:probe(probe)) and probe.purpose is :notify(_) and group.has(probe.from) {
+      group.has(probe.to)
+    }
+  }
+}
+
+// Notices lead from the initiator to every process that has been reached.
+spec fn is_rooted(world: World) -> Bool {
+  every group: List<ProcessId> {
+    if group.has(world.initiator) and is_closed(world.sent, group) {
+      every id: ProcessId { group.has(id) or not world.is_reached(id) }
+    }
+  }
+}
+
+proof fn root_is_kept(
+  before: World,
+  signal: Signal,
+  after: World,
+  depths: SpecMap<ProcessId, Depth>,
+) {
+  require is_delivery(before, signal, after), reaches(before, signal, after)
+  require replies_hold(before, depths), tallies_hold(before), waves_hold(before)
+  require causes_hold(before), before.parts.has(before.initiator), is_rooted(before)
+  claim is_rooted(after)
+
+  only_a_notice_reaches(before, signal)
+  prove every group: List<ProcessId> {
+    if is_closed(after.sent, group) { is_closed(before.sent, group) }
+  }
+}
+
+// Whoever a reached process waits for has been reached too.
+pub spec fn World.has_spread(self) -> Bool {
+  every id, view in @views {
+    every helper: ProcessId {
+      if @is_reached(id) and awaits(view, helper) { @is_reached(helper) }
+    }
+  }
+}
+
+proof fn reached_are_polled(world: World) {
+  require tallies_hold(world), causes_hold(world), is_rooted(world), world.is_finished()
+  claim every id: ProcessId { world.is_polled(id) == world.is_reached(id) }
+  claim world.has_spread()
+
+  polled = world.parts.keys().filter(id => world.is_polled(id))
+  prove every id: ProcessId { polled.has(id) == world.is_polled(id) }
+  prove every probe: Probe {
+    if world.sent.has(:probe(probe)) and probe.purpose is :notify(_) and polled.has(probe.from) {
+      polled.has(probe.to)
+    }
+  } by {
+    poll_spreads(world, probe.from, probe.to)
+  }
+
+  prove is_closed(world.sent, polled)
+  prove every id: ProcessId { world.is_polled(id) == world.is_reached(id) }
+  prove every id, view in world.views {
+    every helper: ProcessId {
+      if world.is_reached(id) and awaits(view, helper) { world.is_polled(helper) }
+    }
+  } by {
+    poll_spreads(world, id, helper)
   }
 }
