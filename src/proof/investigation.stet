@@ -11,9 +11,13 @@ import ./deadlock {
   keeps_grants, owed_by, pending,
 }
 
-part step, replies, tallies, reach, verdicts
+part step, replies, tallies, reach, verdicts, progress
 
-pub type Investigation { world: World, depths: ProofOnly<SpecMap<ProcessId, Depth>> }
+pub type Investigation {
+  world: World,
+  delivered: Set<Signal> = Set(),
+  depths: ProofOnly<SpecMap<ProcessId, Depth>>,
+}
   claim @world.parts.has(@world.initiator)
   claim replies_hold(@world, @depths)
   claim tallies_hold(@world)
@@ -21,6 +25,8 @@ pub type Investigation { world: World, depths: ProofOnly<SpecMap<ProcessId, Dept
   claim causes_hold(@world)
   claim is_rooted(@world)
   claim frees_no_deadlock(@world)
+  claim progress_holds(@world)
+  claim deliveries_hold(@world, @delivered)
 
 // `views` has each process's view as the investigation begins.
 pub fn Investigation.new(views: Views, initiator: ProcessId) -> Investigation {
@@ -36,7 +42,24 @@ pub fn Investigation.new(views: Views, initiator: ProcessId) -> Investigation {
   Investigation { world, depths: proof_only(SpecMap<ProcessId, Depth>()) }
 }
 
-pub fn Investigation.sent(self) -> List<Signal> { @world.sent.keys() }
+pub fn Investigation.sent(self) -> List<Signal> {
+  // However often signals are repeated, a process sends another at most one probe of each kind, and
+  // each reply is to one of those.
+  claim every one: Probe {
+    every other: Probe {
+      if result.has(:probe(one)) and result.has(:probe(other)) and is_same_errand(one, other) {
+        one == other
+      }
+    }
+  } by {
+    sender_is_justified(@world, one)
+    sender_is_justified(@world, other)
+  }
+
+  claim every probe: Probe { result.has(:probe(probe)) or not result.has(:reply(probe)) }
+
+  @world.sent.keys()
+}
 
 // A process that no probe has reached is still free to request, grant and be granted.
 pub fn Investigation.update(edit self, id: ProcessId, view: View) {
@@ -55,17 +78,24 @@ pub fn Investigation.deliver(edit self, signal: Signal) {
 
   spec before = @world
   spec depths = @depths
+  spec delivered = @delivered
   @world.deliver(signal)
+  @delivered.add(signal)
   proof replies_are_kept(before, signal, @world, depths)
   proof tallies_are_kept(before, signal, @world)
   proof waves_are_kept(before, signal, @world, depths)
   proof causes_are_kept(before, signal, @world, depths)
   proof root_is_kept(before, signal, @world, depths)
   proof deadlocks_are_kept(before, signal, @world)
+  proof progress_is_kept(before, signal, @world, depths)
+  proof deliveries_are_kept(before, signal, @world, delivered, @delivered, depths)
   @depths = proof_only(next_depths(before, signal, depths))
 }
 
 pub fn Investigation.verdict(self) -> Verdict? {
+  // There's a verdict as soon as each signal has got through once.
+  claim if every signal in @world.sent { @delivered.has(signal) } { result is not none }
+
   // There's no verdict while any process has an unanswered probe.
   claim if result is not none {
     every id, part in @world.parts { part.unanswered.is_empty() }
@@ -109,6 +139,7 @@ pub fn Investigation.verdict(self) -> Verdict? {
     @world.has_spread() and every id, _ in named { @world.is_reached(id) }
   }
 
+  proof verdict_is_due(@world, @depths, @delivered)
   verdict = try @world.parts[@world.initiator].verdict()
   proof all_is_seen(@world, @depths)
   prove every id, finding in verdict { is_right(@world.views, verdict.keys(), id, finding) } by {
@@ -188,6 +219,7 @@ spec fn is_exact_delivery(before: World, signal: Signal, after: World) -> Bool {
     and after.parts.has(me)
     and tally_step(before.parts[me], signal, after.parts[me])
     and probes_step(before.parts[me], before.sent, signal, after.sent)
+    and progress_step(before.parts[me], signal, after.parts[me], after.sent)
 }
 
 fn World.deliver(edit self, signal: Signal) {
@@ -235,7 +267,8 @@ fn start(edit part: Participant, edit sent: Set<Signal>, views: ProofOnly<Views>
     signal is :probe(probe) and probe.from == part.tally.me and part.unanswered.has(probe)
   }
 
-  claim part.tally.waiters.is_empty()
+  claim part.tally.waiters.is_empty() and is_at_work(part)
+  claim every probe in part.unanswered { sent.has(:probe(probe)) }
   claim every probe: Probe {
     if sent.has(:probe(probe)) {
       match probe.purpose {

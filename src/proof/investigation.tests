@@ -1,7 +1,6 @@
 import ../cast { a, b, c, waiting }
 
-// The claims are about verdicts, so they would say nothing if there never was one.
-test "delivering each signal in turn leads to a verdict" {
+test "delivering each signal in turn leads to a verdict, and repeats lead to nothing more" {
   views = Map.of_pairs([(a, waiting(2, [b, c])), (b, waiting(1, [a])), (c, View {})])
   var investigation = Investigation(views, a), delivered = 0
   while investigation.sent().get(delivered) is some(signal) {
@@ -11,6 +10,8 @@ test "delivering each signal in turn leads to a verdict" {
   }
 
   expect investigation.verdict()?.keys() == [a, b]
+  for signal in investigation.sent() { investigation.deliver(signal) }
+  expect investigation.sent().size == delivered and investigation.verdict()?.keys() == [a, b]
 }
 
 test "a view that changes before the first probe arrives is the one that counts" {

@@ -135,13 +135,15 @@ proof fn update_is_harmless(
 ) {
   require is_unreached_update(before, id, after), before.parts.has(before.initiator)
   require replies_hold(before, depths), tallies_hold(before), waves_hold(before)
-  require causes_hold(before), is_rooted(before), frees_no_deadlock(before)
+  require causes_hold(before), is_rooted(before), frees_no_deadlock(before), progress_holds(before)
   claim replies_hold(after, depths)
   claim tallies_hold(after)
   claim waves_hold(after)
   claim causes_hold(after)
   claim is_rooted(after)
   claim frees_no_deadlock(after)
+  claim progress_holds(after)
+  claim every probe: Probe { after.has_seen(probe) == before.has_seen(probe) }
 
   prove every probe: Probe { after.has_seen(probe) == before.has_seen(probe) } by {
     if before.has_seen(probe) { only_a_notice_reaches(before, :probe(probe)) }

@@ -6,6 +6,7 @@ fn receive(edit part: Participant, edit sent: Set<Signal>, signal: Signal) {
   claim replies_step(old part, old sent, signal, part, sent)
   claim tally_step(old part, signal, part)
   claim probes_step(old part, old sent, signal, sent)
+  claim progress_step(old part, signal, part, sent)
 
   spec was = part
   signals = part.receive(signal)

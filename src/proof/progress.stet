@@ -1,0 +1,155 @@
+// Why a verdict has to come. No probe is sent twice, so there are only so many signals, and the
+// investigation can't stand still once each of them has been delivered.
+part of investigation
+
+// What one signal does to the replies that a participant owes, and to those that it's owed.
+spec fn progress_step(
+  was: Participant,
+  signal: Signal,
+  now: Participant,
+  sent: Set<Signal>,
+) -> Bool {
+  cause = new_probe(was, signal)
+  wakes_initiator = was.is_initiator() and was.unanswered.is_empty() and cause is not none
+  (every probe in now.unanswered {
+    (was.unanswered.has(probe) and signal != :reply(probe)) or leads_to(was, signal, probe)
+  })
+    and (every probe: Probe {
+      is_owed = cause == probe or (was.held == probe and not was.unanswered.is_empty())
+      if is_owed { sent.has(:reply(probe)) or now.held == probe }
+    })
+    and if is_at_work(was) and not wakes_initiator { is_at_work(now) }
+}
+
+// A participant holds a reply back only while it waits for others. The initiator never does, and
+// isn't idle until it has polled.
+spec fn is_at_work(part: Participant) -> Bool {
+  if part.is_initiator() {
+    part.held is none and (part.tally.has_polled or not part.unanswered.is_empty())
+  } else {
+    part.held is none or not part.unanswered.is_empty()
+  }
+}
+
+spec fn progress_holds(world: World) -> Bool {
+  (every _, part in world.parts { is_at_work(part) })
+    and (every id, part in world.parts {
+      every probe in part.unanswered { probe.from == id and world.sent.has(:probe(probe)) }
+    })
+    and every probe: Probe {
+      if world.has_seen(probe) {
+        world.sent.has(:reply(probe)) or world.parts[probe.to].held == probe
+      }
+    }
+}
+
+// A signal that was delivered once has had its effect for good.
+spec fn deliveries_hold(world: World, delivered: Set<Signal>) -> Bool {
+  every signal in delivered {
+    match signal {
+      :probe(probe) => world.has_seen(probe)
+      :reply(probe) => world.sent.has(:probe(probe)) and not world.is_unanswered(probe)
+    }
+  }
+}
+
+proof fn is_sent_once(world: World, signal: Signal, probe: Probe) {
+  require tallies_hold(world), waves_hold(world), causes_hold(world)
+  require world.sent.has(signal), world.parts.has(signal.recipient())
+  require leads_to(world.parts[signal.recipient()], signal, probe)
+  claim not world.sent.has(:probe(probe))
+
+  signal_is_expected(world, signal)
+  sender_is_justified(world, probe)
+}
+
+proof fn progress_is_kept(
+  before: World,
+  signal: Signal,
+  after: World,
+  depths: SpecMap<ProcessId, Depth>,
+) {
+  require is_delivery(before, signal, after), is_exact_delivery(before, signal, after)
+  require replies_hold(before, depths), tallies_hold(before), progress_holds(before)
+  require before.parts.has(before.initiator)
+  claim progress_holds(after)
+
+  // An idle initiator gets no new probe, so it never has a reply to hold back.
+  if before.parts[before.initiator].unanswered.is_empty() { all_is_seen(before, depths) }
+}
+
+proof fn deliveries_are_kept(
+  before: World,
+  signal: Signal,
+  after: World,
+  delivered: Set<Signal>,
+  now_delivered: Set<Signal>,
+  depths: SpecMap<ProcessId, Depth>,
+) {
+  require is_delivery(before, signal, after), is_exact_delivery(before, signal, after)
+  require replies_hold(before, depths),
+    tallies_hold(before),
+    waves_hold(before),
+    causes_hold(before)
+  require deliveries_hold(before, delivered)
+  require every each in now_delivered { each == signal or delivered.has(each) }
+  claim deliveries_hold(after, now_delivered)
+
+  prove every probe: Probe {
+    if leads_to(before.parts[signal.recipient()], signal, probe) {
+      not before.sent.has(:probe(probe))
+    }
+  } by {
+    is_sent_once(before, signal, probe)
+  }
+
+  prove if signal is :reply(probe) { before.sent.has(:probe(probe)) }
+}
+
+// A busy participant's probe would be held by a deeper one, which is busy too, and so on for ever.
+proof fn is_idle_at_last(
+  world: World,
+  depths: SpecMap<ProcessId, Depth>,
+  delivered: Set<Signal>,
+  id: ProcessId,
+  deepest: Int,
+) {
+  require replies_hold(world, depths), progress_holds(world), deliveries_hold(world, delivered)
+  require every signal in world.sent { delivered.has(signal) }
+  require every other, part in world.parts {
+    part.is_initiator() == (other == world.initiator) and depth_of(depths, other) <= deepest
+  }
+
+  require world.parts.has(id)
+  claim world.parts[id].unanswered.is_empty()
+  decreases deepest - depth_of(depths, id)
+
+  if world.parts[id].unanswered.keys().first() is some(probe) {
+    prove world.sent.has(:probe(probe))
+    prove world.has_seen(probe)
+    prove not world.sent.has(:reply(probe))
+    prove world.parts[probe.to].held == probe
+    is_idle_at_last(world, depths, delivered, probe.to, deepest)
+  }
+}
+
+proof fn verdict_is_due(world: World, depths: SpecMap<ProcessId, Depth>, delivered: Set<Signal>) {
+  require replies_hold(world, depths), tallies_hold(world), progress_holds(world)
+  require deliveries_hold(world, delivered), world.parts.has(world.initiator)
+  claim if every signal in world.sent { delivered.has(signal) } {
+    world.parts[world.initiator].unanswered.is_empty()
+  }
+
+  if every signal in world.sent { delivered.has(signal) } {
+    deepest = world.parts.keys().sum(id => depth_of(depths, id))
+    is_idle_at_last(world, depths, delivered, world.initiator, deepest)
+  }
+}
+
+// Two probes of the same kind, from one process to another.
+pub spec fn is_same_errand(one: Probe, other: Probe) -> Bool {
+  one.from == other.from and one.to == other.to and match (one.purpose, other.purpose) {
+    (:notify(_), :notify(_)) | (:report(_), :report(_)) => true
+    else => one.purpose == other.purpose
+  }
+}
