@@ -60,6 +60,14 @@ pub spec fn keeps_resending(was: Node, packets: [Packet], now: Node, confirmed: 
 pub fn Node.new(id: ProcessId) -> Node { Node { id } }
 
 pub fn Node.ask(edit self, needed: Size, helpers: Set<ProcessId>) -> List<Packet> {
+  claim every packet: Packet {
+    result.has(packet)
+      == (packet is :message(message)
+        and message.from == @id
+        and helpers.has(message.to)
+        and message.body == :request(@process.view.request.number))
+  }
+
   claim identical(@investigations, old @investigations)
   claim keeps_resending(old self, result, self, confirmed: none)
 
@@ -68,6 +76,7 @@ pub fn Node.ask(edit self, needed: Size, helpers: Set<ProcessId>) -> List<Packet
 }
 
 pub fn Node.grant(edit self, waiter: ProcessId, number: RequestNumber) -> List<Packet> {
+  claim result == [:message(Message { from: @id, to: waiter, body: :grant(number) })]
   claim identical(@investigations, old @investigations)
   claim keeps_resending(old self, result, self, confirmed: none)
 
@@ -165,6 +174,16 @@ fn Node.join(edit self, investigation: InvestigationId) {
 }
 
 fn Node.send_signals(edit self, investigation: InvestigationId, signals: [Signal]) -> List<Packet> {
+  claim every packet: Packet {
+    result.has(packet)
+      == (packet is :message(message)
+        and message.body is :signal(named, signal)
+        and named == investigation
+        and signals.has(signal)
+        and message.from == @id
+        and message.to == signal.recipient())
+  }
+
   @send(signals.map(signal => {
     Message { from: @id, to: signal.recipient(), body: :signal(investigation, signal) }
   }))

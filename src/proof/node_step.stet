@@ -1,0 +1,104 @@
+// What the program's `Node` does in one move, in the terms that the other proofs use.
+part of cluster
+
+fn perform(edit node: Node, edit sent: Set<Packet>, move: Move) {
+  claim node_step(old node, move, node)
+  claim packets_step(old node, old sent, move, node, sent)
+
+  sent.extend(match move {
+    :ask(needed, helpers) => node.ask(needed, helpers)
+    :grant(waiter, number) => node.grant(waiter, number)
+    :investigate => node.investigate().1
+    :receive(packet) => node.receive(packet)
+  })
+}
+
+pub spec fn received(move: Move) -> Message? {
+  if move is :receive(:message(message)) { message } else { none }
+}
+
+// The investigation that a move starts, or carries on.
+pub spec fn is_about(move: Move, was: Node, investigation: InvestigationId) -> Bool {
+  if move is :investigate {
+    investigation.initiator == was.id and investigation.number == was.investigations_started + 1
+  } else {
+    received(move) is some(message) and message.body is :signal(named, _) and named == investigation
+  }
+}
+
+spec fn view_step(was: View, move: Move, now: View) -> Bool {
+  match move {
+    :ask(needed, helpers) => not is_blocked(was)
+      and identical(now.granted, was.granted)
+      and now.request.number > was.request.number
+      and now.request.needed == needed
+      and now.request.asked == helpers.size
+      and now.request.pending == helpers
+    :grant(waiter, number) => not is_blocked(was)
+      and identical(now.request, was.request)
+      and keeps_grants(was, now)
+      and now.has_granted(waiter, number)
+      and every other, latest in now.granted {
+        was.granted.get(other) == latest or (other == waiter and latest == number)
+      }
+    :investigate | :receive(_) => has_only_waited(was, now)
+      and every helper in was.request.pending {
+        is_granting = received(move) is some(message)
+          and message.from == helper
+          and message.body == :grant(was.request.number)
+        now.request.pending.has(helper) == not is_granting
+      }
+  }
+}
+
+pub spec fn node_step(was: Node, move: Move, now: Node) -> Bool {
+  now.id == was.id
+    and now.investigations_started == was.investigations_started + Int(move is :investigate)
+    and view_step(was.process.view, move, now.process.view)
+    and (if move is :grant(waiter, number) { was.process.has_heard(waiter, number) })
+    and (every waiter: ProcessId {
+      every number: RequestNumber {
+        if now.process.has_heard(waiter, number) and not was.process.has_heard(waiter, number) {
+          received(move) is some(message)
+            and message.from == waiter
+            and message.body is :request(latest)
+            and number <= latest
+        }
+      }
+    })
+    and every investigation: InvestigationId {
+      is_about(move, was, investigation)
+        or identical(now.investigations.get(investigation), was.investigations.get(investigation))
+    }
+}
+
+pub spec fn packets_step(
+  was: Node,
+  sent_before: Set<Packet>,
+  move: Move,
+  now: Node,
+  sent: Set<Packet>,
+) -> Bool {
+  (every packet in sent_before { sent.has(packet) })
+    and (every message: Message {
+      sent.has(:receipt(message))
+        == (sent_before.has(:receipt(message)) or received(move) == message)
+    })
+    and (every message: Message {
+      if was.should_resend(message) {
+        now.should_resend(message) or move == :receive(:receipt(message))
+      }
+    })
+    and (if move is :grant(waiter, number) {
+      sent.has(:message(Message { from: was.id, to: waiter, body: :grant(number) }))
+    })
+    and every message: Message {
+      if sent.has(:message(message)) and not sent_before.has(:message(message)) {
+        message.from == was.id and now.should_resend(message) and match message.body {
+          :request(number) => number == now.process.view.request.number
+          :grant(number) => now.process.view.has_granted(message.to, number)
+          :signal(investigation, _) => is_about(move, was, investigation)
+        }
+      }
+    }
+}
