@@ -3,9 +3,11 @@
 //
 // The command doesn't use this module. It's here for its claims.
 import ../node { Body, InvestigationId, Message, Node, Packet, keeps_resending }
+import ../participant { Participant, Signal }
 import ../process { View }
 import ../request { ProcessId, RequestNumber }
 import ./deadlock { Views, is_deadlock, is_granted, keeps_grants }
+import ./effect
 import ./moves { has_only_waited, is_blocked, is_move }
 
 part node_step
@@ -52,6 +54,8 @@ spec fn is_new(node: Node, id: ProcessId) -> Bool {
 pub fn Cluster.perform(edit self, id: ProcessId, move: Move) {
   proved require @state.allows(id, move)
   claim is_step(old @state, id, move, @state) and is_move(old @state.views, id, @state.views)
+
+  claim is_faithful_step(old @state, id, move, @state)
 
   // Whatever anyone does, a deadlocked process stays blocked.
   claim every group: List<ProcessId> {
@@ -148,9 +152,16 @@ pub spec fn is_step(before: State, id: ProcessId, move: Move, after: State) -> B
     and packets_step(before.nodes[id], before.sent, move, after.nodes[id], after.sent)
 }
 
+pub spec fn is_faithful_step(before: State, id: ProcessId, move: Move, after: State) -> Bool {
+  before.nodes.has(id)
+    and after.nodes.has(id)
+    and signals_step(before.nodes[id], before.sent, move, after.nodes[id], after.sent)
+}
+
 fn State.perform(edit self, id: ProcessId, move: Move) {
   proved require @allows(id, move)
   claim is_step(old self, id, move, self)
+  claim is_faithful_step(old self, id, move, self)
 
   perform(edit @nodes[id], edit @sent, move)
   @views[id] = @nodes[id].process.view

@@ -10,12 +10,13 @@ import ./deadlock {
   Views, awaits, is_deadlock, is_granted, is_short, is_update, is_wait_chain, is_way_out,
   keeps_grants, owed_by, pending,
 }
+import ./effect { Effect }
 
 part step, replies, tallies, reach, verdicts, progress
 
 pub type Investigation {
-  world: World,
-  delivered: Set<Signal> = Set(),
+  pub readonly world: World,
+  pub readonly delivered: Set<Signal> = Set(),
   depths: ProofOnly<SpecMap<ProcessId, Depth>>,
 }
   claim @world.parts.has(@world.initiator)
@@ -32,6 +33,7 @@ pub type Investigation {
 pub fn Investigation.new(views: Views, initiator: ProcessId) -> Investigation {
   require views.has(initiator)
   claim identical(result.world.views, views) and result.world.initiator == initiator
+  claim is_just_started(result.world)
 
   var world = World { views, initiator, parts: participants(views, initiator), sent: Set() }
   start(edit world.parts[initiator], edit world.sent, proof_only(views))
@@ -66,6 +68,7 @@ pub fn Investigation.update(edit self, id: ProcessId, view: View) {
   proved require @world.parts.has(id) and not @world.is_reached(id)
   proved require keeps_grants(@world.views[id], view)
   claim is_unreached_update(old @world, id, @world) and identical(@world.views[id], view)
+  claim @world.is_untouched(id) and identical(@delivered, old @delivered)
 
   spec before = @world
   @world.update(id, view)
@@ -75,6 +78,11 @@ pub fn Investigation.update(edit self, id: ProcessId, view: View) {
 pub fn Investigation.deliver(edit self, signal: Signal) {
   require @world.sent.has(signal), @world.parts.has(signal.recipient())
   claim identical(@world.views, old @world.views) and @world.initiator == old @world.initiator
+  claim has_taken_effect(old @world, signal, @world)
+  claim reaches(old @world, signal, @world)
+  claim every each: Signal {
+    @delivered.has(each) == (each == signal or (old @delivered).has(each))
+  }
 
   spec before = @world
   spec depths = @depths
@@ -93,6 +101,8 @@ pub fn Investigation.deliver(edit self, signal: Signal) {
 }
 
 pub fn Investigation.verdict(self) -> Verdict? {
+  claim identical(result, @world.parts[@world.initiator].verdict())
+
   // There's a verdict as soon as each signal has got through once.
   claim if every signal in @world.sent { @delivered.has(signal) } { result is not none }
 
@@ -182,7 +192,7 @@ spec fn is_right(views: Views, named: [ProcessId], id: ProcessId, finding: Findi
 }
 
 // This has no claims of its own, so that lemmas can compare it before and after a delivery.
-data World {
+pub data World {
   views: Views,
   initiator: ProcessId,
   parts: Map<ProcessId, Participant>,
@@ -222,11 +232,38 @@ spec fn is_exact_delivery(before: World, signal: Signal, after: World) -> Bool {
     and progress_step(before.parts[me], signal, after.parts[me], after.sent)
 }
 
+pub spec fn World.is_untouched(self, id: ProcessId) -> Bool {
+  @views.has(id) and identical(@parts.get(id), some(Participant(id, @initiator, @views[id])))
+}
+
+pub spec fn is_just_started(world: World) -> Bool {
+  first = world.initiator
+  world.views.has(first)
+    and (every id: ProcessId { world.parts.has(id) == world.views.has(id) })
+    and (every id: ProcessId { world.is_reached(id) == (id == first) })
+    and (every id, _ in world.views { id == first or world.is_untouched(id) })
+    and effect.of(Participant(first, first, world.views[first]), none) is some(done)
+    and identical(world.parts[first], done.part)
+    and every signal: Signal { world.sent.has(signal) == done.signals.has(signal) }
+}
+
+pub spec fn has_taken_effect(before: World, signal: Signal, after: World) -> Bool {
+  me = signal.recipient()
+  before.parts.has(me)
+    and after.parts.has(me)
+    and (every id: ProcessId {
+      id == me or identical(after.parts.get(id), before.parts.get(id))
+    })
+    and effect.of(before.parts[me], signal) is some(done)
+    and has_effect(done, before.sent, after.parts[me], after.sent)
+}
+
 fn World.deliver(edit self, signal: Signal) {
   proved require @sent.has(signal), @parts.has(signal.recipient())
   proved require tallies_hold(self), waves_hold(self)
   claim is_delivery(old self, signal, self)
   claim is_exact_delivery(old self, signal, self)
+  claim has_taken_effect(old self, signal, self)
 
   proof signal_is_expected(self, signal)
   me = signal.recipient()
@@ -252,6 +289,7 @@ spec fn is_fresh(part: Participant, me: ProcessId, initiator: ProcessId, view: V
 fn participants(views: Views, initiator: ProcessId) -> Map<ProcessId, Participant> {
   claim every id: ProcessId { result.has(id) == views.has(id) }
   claim every id, part in result { is_fresh(part, id, initiator, views[id]) }
+  claim every id, part in result { identical(part, Participant(id, initiator, views[id])) }
 
   var parts = Map<ProcessId, Participant>()
   for id, view in views { parts[id] = Participant(id, initiator, view) }
@@ -267,6 +305,7 @@ fn start(edit part: Participant, edit sent: Set<Signal>, views: ProofOnly<Views>
     signal is :probe(probe) and probe.from == part.tally.me and part.unanswered.has(probe)
   }
 
+  claim effect.of(old part, none) is some(done) and has_effect(done, old sent, part, sent)
   claim part.tally.waiters.is_empty() and is_at_work(part)
   claim every probe in part.unanswered { sent.has(:probe(probe)) }
   claim every probe: Probe {

@@ -4,13 +4,48 @@ part of cluster
 fn perform(edit node: Node, edit sent: Set<Packet>, move: Move) {
   claim node_step(old node, move, node)
   claim packets_step(old node, old sent, move, node, sent)
+  claim signals_step(old node, old sent, move, node, sent)
 
   sent.extend(match move {
     :ask(needed, helpers) => node.ask(needed, helpers)
     :grant(waiter, number) => node.grant(waiter, number)
-    :investigate => node.investigate().1
-    :receive(packet) => node.receive(packet)
+    :investigate => investigate(edit node)
+    :receive(packet) => receive(edit node, packet)
   })
+}
+
+fn investigate(edit node: Node) -> List<Packet> {
+  claim acts_as_participant(
+    old node,
+    InvestigationId { initiator: node.id, number: node.investigations_started },
+    none,
+    node,
+    result,
+  )
+
+  node.investigate().1
+}
+
+fn receive(edit node: Node, packet: Packet) -> List<Packet> {
+  claim if packet is :message(message) and message.body is :signal(investigation, signal) {
+    acts_as_participant(old node, investigation, signal, node, result)
+  }
+
+  node.receive(packet)
+}
+
+spec fn acts_as_participant(
+  was: Node,
+  investigation: InvestigationId,
+  cause: Signal?,
+  now: Node,
+  packets: [Packet],
+) -> Bool {
+  effect.of(part_of(was, investigation), cause) is some(done)
+    and identical(now.investigations.get(investigation), some(done.part))
+    and every message: Message {
+      packets.has(:message(message)) == carries(message, was.id, investigation, done.signals)
+    }
 }
 
 pub spec fn received(move: Move) -> Message? {
@@ -101,4 +136,49 @@ pub spec fn packets_step(
         }
       }
     }
+}
+
+// A node's part in an investigation, or the one that it would take if it joined now.
+pub spec fn part_of(node: Node, investigation: InvestigationId) -> Participant {
+  node.investigations.get(investigation)
+    else Participant(node.id, investigation.initiator, node.process.view)
+}
+
+pub spec fn cause_of(move: Move) -> Signal? {
+  if received(move) is some(message) and message.body is :signal(_, signal) { signal } else { none }
+}
+
+// The message is the one that takes one of these signals to its recipient.
+pub spec fn carries(
+  message: Message,
+  from: ProcessId,
+  investigation: InvestigationId,
+  signals: [Signal],
+) -> Bool {
+  message.body is :signal(named, signal)
+    and named == investigation
+    and signals.has(signal)
+    and message.from == from
+    and message.to == signal.recipient()
+}
+
+// A node does just what its participant does.
+pub spec fn signals_step(
+  was: Node,
+  sent_before: Set<Packet>,
+  move: Move,
+  now: Node,
+  sent: Set<Packet>,
+) -> Bool {
+  every investigation: InvestigationId {
+    if is_about(move, was, investigation) {
+      effect.of(part_of(was, investigation), cause_of(move)) is some(done)
+        and identical(now.investigations.get(investigation), some(done.part))
+        and every message: Message {
+          sent.has(:message(message))
+            == (sent_before.has(:message(message))
+              or carries(message, was.id, investigation, done.signals))
+        }
+    }
+  }
 }

@@ -61,7 +61,7 @@ proof fn causes_are_kept(
   }
 }
 
-spec fn reaches(before: World, signal: Signal, after: World) -> Bool {
+pub spec fn reaches(before: World, signal: Signal, after: World) -> Bool {
   every id: ProcessId {
     after.is_reached(id) == (before.is_reached(id) or id == signal.recipient())
   }
@@ -105,7 +105,7 @@ proof fn only_a_notice_reaches(world: World, signal: Signal) {
   }
 }
 
-spec fn is_unreached_update(before: World, id: ProcessId, after: World) -> Bool {
+pub spec fn is_unreached_update(before: World, id: ProcessId, after: World) -> Bool {
   before.parts.has(id)
     and after.parts.has(id)
     and not before.is_reached(id)
@@ -122,6 +122,7 @@ fn World.update(edit self, id: ProcessId, view: View) {
   proved require @parts.has(id) and not @is_reached(id)
   proved require @views.has(id) and keeps_grants(@views[id], view)
   claim is_unreached_update(old self, id, self) and identical(@views[id], view)
+  claim @is_untouched(id)
 
   @views[id] = view
   @parts[id] = Participant(id, @initiator, view)
@@ -165,7 +166,7 @@ proof fn update_is_harmless(
   }
 }
 
-proof fn was_trapped(before: World, id: ProcessId, after: World, group: [ProcessId]) {
+pub proof fn was_trapped(before: World, id: ProcessId, after: World, group: [ProcessId]) {
   require is_unreached_update(before, id, after), after.is_trapped(group)
   claim before.is_trapped(group)
 

@@ -7,11 +7,23 @@ fn receive(edit part: Participant, edit sent: Set<Signal>, signal: Signal) {
   claim tally_step(old part, signal, part)
   claim probes_step(old part, old sent, signal, sent)
   claim progress_step(old part, signal, part, sent)
+  claim effect.of(old part, signal) is some(done) and has_effect(done, old sent, part, sent)
 
   spec was = part
   signals = part.receive(signal)
   prove every probe: Probe { signals.has(:probe(probe)) == leads_to(was, signal, probe) }
   sent.extend(signals)
+}
+
+pub spec fn has_effect(
+  done: Effect,
+  sent_before: Set<Signal>,
+  now: Participant,
+  sent: Set<Signal>,
+) -> Bool {
+  identical(now, done.part) and every signal: Signal {
+    sent.has(signal) == (sent_before.has(signal) or done.signals.has(signal))
+  }
 }
 
 spec fn new_probe(was: Participant, signal: Signal) -> Probe? {
