@@ -2,7 +2,7 @@
 // like, and any packet that was ever sent can be delivered next, any number of times or never.
 //
 // The command doesn't use this module. It's here for its claims.
-import ../node { Body, InvestigationId, Message, Node, Packet, keeps_resending }
+import ../node { Body, InvestigationId, Message, Node, Packet }
 import ../participant { Participant, Signal }
 import ../process { View }
 import ../request { ProcessId, RequestNumber }

@@ -183,7 +183,7 @@ pub fn Investigation.verdict(self) -> Verdict? {
   verdict
 }
 
-spec fn is_right(views: Views, named: [ProcessId], id: ProcessId, finding: Finding) -> Bool {
+pub spec fn is_right(views: Views, named: [ProcessId], id: ProcessId, finding: Finding) -> Bool {
   views.has(id)
     and finding.needed == views[id].request.needed
     and finding.asked == views[id].request.asked

@@ -1,0 +1,75 @@
+// One investigation among running nodes, from the moment that it begins. Requests, grants and other
+// investigations go on around it, in any order.
+//
+// Its twin is an `Investigation`, which is given the same signals and is proved to stay just like
+// it. So what's proved of that one's verdict holds of the nodes' too.
+//
+// The command doesn't use this module. It's here for the claims on `Watch.verdict`.
+import ../node { InvestigationId, Message }
+import ../participant { Signal, Verdict }
+import ../request { ProcessId }
+import ./cluster {
+  Cluster, Move, State, cause_of, is_about, is_faithful_step, is_step, messages_hold, part_of,
+  records_hold, views_are_current,
+}
+import ./deadlock { Views }
+import ./investigation {
+  Investigation, World, has_taken_effect, is_just_started, is_unreached_update, reaches,
+}
+
+part twin
+
+pub type Watch {
+  pub readonly cluster: Cluster,
+  pub readonly id: InvestigationId,
+  twin: Investigation,
+}
+  claim has_same_parts(@cluster.state, @id, @twin.world)
+  claim has_same_signals(@cluster.state, @id, @twin.world)
+
+pub fn Watch.new(take cluster: Cluster, initiator: ProcessId) -> Watch {
+  require cluster.state.nodes.has(initiator)
+  claim is_step((old cluster).state, initiator, :investigate, result.cluster.state)
+  claim is_about(:investigate, (old cluster).state.nodes[initiator], result.id)
+
+  spec before = cluster.state
+  twin = Investigation(cluster.state.views, initiator)
+  cluster.perform(initiator, :investigate)
+  id = InvestigationId { initiator, number: cluster.state.nodes[initiator].investigations_started }
+  proof twins_begin_alike(before, id, cluster.state, twin.world)
+  Watch { cluster, id, twin }
+}
+
+pub fn Watch.perform(edit self, mover: ProcessId, move: Move) {
+  proved require @cluster.state.allows(mover, move)
+  claim is_step(old @cluster.state, mover, move, @cluster.state) and @id == old @id
+
+  spec before = @cluster.state
+  spec was = @twin.world
+  @cluster.perform(mover, move)
+  if move is :receive(:message(message))
+      and message.body is :signal(named, signal)
+      and named == @id {
+    @twin.deliver(signal)
+    proof signal_keeps_twins(before, mover, move, @cluster.state, @id, was, signal, @twin.world)
+  } else {
+    if not @cluster.state.nodes[mover].investigations.has(@id) {
+      @twin.update(mover, @cluster.state.views[mover])
+    }
+
+    proof other_move_keeps_twins(before, mover, move, @cluster.state, @id, was, @twin.world)
+  }
+}
+
+pub fn Watch.verdict(self) -> Verdict? {
+  claim identical(result, @cluster.state.nodes[@id.initiator].verdict(@id))
+
+  // There's no verdict while any node has an unanswered probe.
+  claim if result is not none {
+    every _, node in @cluster.state.nodes {
+      if node.investigations.get(@id) is some(part) { part.unanswered.is_empty() }
+    }
+  }
+
+  @twin.verdict()
+}
