@@ -12,12 +12,13 @@ import ./cluster {
   Cluster, Move, State, cause_of, is_about, is_faithful_step, is_step, messages_hold, part_of,
   records_hold, views_are_current,
 }
-import ./deadlock { Views }
+import ./deadlock { Views, is_deadlock, is_way_out }
 import ./investigation {
-  Investigation, World, has_taken_effect, is_just_started, is_unreached_update, reaches,
+  Investigation, World, has_taken_effect, is_just_started, is_right, is_unreached_update, reaches,
 }
+import ./moves { are_unmoved, is_move, is_unmoved }
 
-part twin
+part twin, truth
 
 pub type Watch {
   pub readonly cluster: Cluster,
@@ -26,6 +27,7 @@ pub type Watch {
 }
   claim has_same_parts(@cluster.state, @id, @twin.world)
   claim has_same_signals(@cluster.state, @id, @twin.world)
+  claim trapped_are_unmoved(@cluster.state.views, @twin.world)
 
 pub fn Watch.new(take cluster: Cluster, initiator: ProcessId) -> Watch {
   require cluster.state.nodes.has(initiator)
@@ -37,6 +39,10 @@ pub fn Watch.new(take cluster: Cluster, initiator: ProcessId) -> Watch {
   cluster.perform(initiator, :investigate)
   id = InvestigationId { initiator, number: cluster.state.nodes[initiator].investigations_started }
   proof twins_begin_alike(before, id, cluster.state, twin.world)
+  prove every each: ProcessId {
+    identical(cluster.state.views.get(each), before.views.get(each))
+  }
+
   Watch { cluster, id, twin }
 }
 
@@ -59,6 +65,11 @@ pub fn Watch.perform(edit self, mover: ProcessId, move: Move) {
 
     proof other_move_keeps_twins(before, mover, move, @cluster.state, @id, was, @twin.world)
   }
+
+  spec views = @cluster.state.views
+  prove is_view_step(was, mover, @twin.world)
+  proof twin_is_current(@cluster.state, @id, @twin.world)
+  proof trapped_stay_unmoved(before.views, mover, views, was, @twin.world)
 }
 
 pub fn Watch.verdict(self) -> Verdict? {
@@ -71,5 +82,20 @@ pub fn Watch.verdict(self) -> Verdict? {
     }
   }
 
-  @twin.verdict()
+  // Going by the processes as they are now, one that could gather enough grants is never named.
+  claim every order: List<ProcessId> {
+    if result is some(named) and is_way_out(@cluster.state.views, order) {
+      every id in order { not named.has(id) }
+    }
+  }
+
+  // The named processes are deadlocked now, each by the replies that only the others could send.
+  claim if result is some(named) {
+    is_deadlock(@cluster.state.views, named.keys())
+      and every id, finding in named { is_right(@cluster.state.views, named.keys(), id, finding) }
+  }
+
+  verdict = try @twin.verdict()
+  proof verdict_is_true(@cluster.state.views, @twin.world, verdict)
+  verdict
 }

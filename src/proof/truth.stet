@@ -1,0 +1,93 @@
+// Why views that were frozen at different moments tell the truth about the running processes.
+part of watch
+
+// A group that the frozen views show as deadlocked hasn't moved since they were frozen. The first
+// member to move would have needed a grant that another had sent, and that one's view would show
+// it.
+spec fn trapped_are_unmoved(views: Views, world: World) -> Bool {
+  every group: List<ProcessId> {
+    if world.is_trapped(group) { are_unmoved(world.views, views, group) }
+  }
+}
+
+// Only the frozen views can differ from the running ones.
+spec fn is_current_until_frozen(views: Views, world: World) -> Bool {
+  every id: ProcessId {
+    world.views.has(id) == views.has(id)
+      and (world.is_reached(id) or identical(world.views.get(id), views.get(id)))
+  }
+}
+
+proof fn twin_is_current(state: State, id: InvestigationId, world: World) {
+  require views_are_current(state), has_same_parts(state, id, world)
+  claim is_current_until_frozen(state.views, world)
+
+  prove every each, node in state.nodes {
+    world.is_reached(each) or identical(world.views[each], state.views[each])
+  } by {
+    prove identical(world.parts[each], part_of(node, id))
+  }
+}
+
+// A move freezes the mover's view, or finds it frozen, or else updates it.
+spec fn is_view_step(was: World, mover: ProcessId, now: World) -> Bool {
+  if now.is_reached(mover) {
+    identical(now.views, was.views)
+      and every id: ProcessId { now.is_reached(id) == (was.is_reached(id) or id == mover) }
+  } else {
+    is_unreached_update(was, mover, now)
+  }
+}
+
+proof fn trapped_stay_unmoved(
+  before: Views,
+  mover: ProcessId,
+  after: Views,
+  was: World,
+  now: World,
+) {
+  require is_move(before, mover, after), is_view_step(was, mover, now)
+  require is_current_until_frozen(after, now), trapped_are_unmoved(before, was)
+  claim trapped_are_unmoved(after, now)
+
+  prove every group: List<ProcessId> {
+    if now.is_trapped(group) { are_unmoved(now.views, after, group) }
+  } by {
+    if now.is_reached(mover) {
+      prove was.is_trapped(group)
+      moves.stays_unmoved(was.views, before, mover, after, group)
+    } else {
+      investigation.was_trapped(was, mover, now, group)
+      prove are_unmoved(was.views, before, group)
+      prove every id in group { is_unmoved(now.views, after, group, id) } by { cases id == mover }
+    }
+  }
+}
+
+proof fn verdict_is_true(views: Views, world: World, named: Verdict) {
+  require trapped_are_unmoved(views, world)
+  require every id, finding in named { is_right(world.views, named.keys(), id, finding) }
+  claim every id, finding in named { is_right(views, named.keys(), id, finding) }
+  claim is_deadlock(views, named.keys())
+  claim every order: List<ProcessId> {
+    if is_way_out(views, order) {
+      every id in order { not named.has(id) }
+    }
+  }
+
+  prove is_deadlock(world.views, named.keys())
+  prove world.is_trapped(named.keys())
+  prove are_unmoved(world.views, views, named.keys())
+  prove every id, finding in named { is_right(views, named.keys(), id, finding) } by {
+    moves.is_owed_the_same(world.views, views, named.keys(), id)
+  }
+
+  prove is_deadlock(views, named.keys())
+  prove every order: List<ProcessId> {
+    if is_way_out(views, order) {
+      every id in order { not named.has(id) }
+    }
+  } by {
+    deadlock.deadlock_has_no_way_out(views, named.keys(), order, order.size)
+  }
+}
