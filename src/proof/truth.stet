@@ -18,6 +18,11 @@ spec fn is_current_until_frozen(views: Views, world: World) -> Bool {
   }
 }
 
+proof fn nothing_has_moved(base: Views, now: Views) {
+  require every id: ProcessId { identical(now.get(id), base.get(id)) }
+  claim every group: List<ProcessId> { are_unmoved(base, now, group) }
+}
+
 proof fn twin_is_current(state: State, id: InvestigationId, world: World) {
   require views_are_current(state), has_same_parts(state, id, world)
   claim is_current_until_frozen(state.views, world)
@@ -90,4 +95,65 @@ proof fn verdict_is_true(views: Views, world: World, named: Verdict) {
   } by {
     deadlock.deadlock_has_no_way_out(views, named.keys(), order, order.size)
   }
+}
+
+// A deadlock from before the investigation shows in every view, whenever that was frozen.
+spec fn deadlocks_last(at_start: Views, views: Views, frozen: Views) -> Bool {
+  every group: List<ProcessId> {
+    if is_deadlock(at_start, group) {
+      are_unmoved(at_start, views, group) and are_unmoved(at_start, frozen, group)
+    }
+  }
+}
+
+proof fn deadlocks_still_last(
+  at_start: Views,
+  before: Views,
+  mover: ProcessId,
+  after: Views,
+  was: World,
+  now: World,
+) {
+  require is_move(before, mover, after), is_view_step(was, mover, now)
+  require is_current_until_frozen(after, now), deadlocks_last(at_start, before, was.views)
+  claim deadlocks_last(at_start, after, now.views)
+
+  prove every group: List<ProcessId> {
+    if is_deadlock(at_start, group) {
+      are_unmoved(at_start, after, group) and are_unmoved(at_start, now.views, group)
+    }
+  } by {
+    moves.stays_unmoved(at_start, before, mover, after, group)
+    prove every id in group { is_unmoved(at_start, now.views, group, id) } by { cases id == mover }
+  }
+}
+
+proof fn verdict_misses_nothing(
+  at_start: Views,
+  world: World,
+  named: Verdict,
+  group: [ProcessId],
+  id: ProcessId,
+) {
+  require is_deadlock(at_start, group), are_unmoved(at_start, world.views, group)
+  require if world.is_trapped(group) {
+    every member in group { named.has(member) == world.is_reached(member) }
+  }
+
+  require every each, finding in named { is_right(world.views, named.keys(), each, finding) }
+  require world.has_spread(), group.has(id), world.is_reached(id)
+  claim named.has(id) and named[id].lost >= owed_by(at_start, group, id)
+
+  moves.stays_deadlocked(at_start, world.views, group)
+  moves.is_owed_the_same(at_start, world.views, group, id)
+  prove world.is_trapped(group)
+  prove every helper in pending(world.views, id) { world.is_reached(helper) } by {
+    prove awaits(world.views[id], helper)
+  }
+
+  deadlock.count_implied(
+    pending(world.views, id),
+    helper => group.has(helper) and not is_granted(world.views, helper, id),
+    helper => named.keys().has(helper) and not is_granted(world.views, helper, id),
+  )
 }

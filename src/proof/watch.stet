@@ -12,7 +12,7 @@ import ./cluster {
   Cluster, Move, State, cause_of, is_about, is_faithful_step, is_step, messages_hold, part_of,
   records_hold, views_are_current,
 }
-import ./deadlock { Views, is_deadlock, is_way_out }
+import ./deadlock { Views, awaits, is_deadlock, is_granted, is_way_out, owed_by, pending }
 import ./investigation {
   Investigation, World, has_taken_effect, is_just_started, is_right, is_unreached_update, reaches,
 }
@@ -23,19 +23,23 @@ part twin, truth
 pub type Watch {
   pub readonly cluster: Cluster,
   pub readonly id: InvestigationId,
+  pub readonly at_start: Views,
   twin: Investigation,
 }
   claim has_same_parts(@cluster.state, @id, @twin.world)
   claim has_same_signals(@cluster.state, @id, @twin.world)
   claim trapped_are_unmoved(@cluster.state.views, @twin.world)
+  claim deadlocks_last(@at_start, @cluster.state.views, @twin.world.views)
 
 pub fn Watch.new(take cluster: Cluster, initiator: ProcessId) -> Watch {
   require cluster.state.nodes.has(initiator)
   claim is_step((old cluster).state, initiator, :investigate, result.cluster.state)
   claim is_about(:investigate, (old cluster).state.nodes[initiator], result.id)
+  claim identical(result.at_start, (old cluster).state.views)
 
   spec before = cluster.state
-  twin = Investigation(cluster.state.views, initiator)
+  at_start = cluster.state.views
+  twin = Investigation(at_start, initiator)
   cluster.perform(initiator, :investigate)
   id = InvestigationId { initiator, number: cluster.state.nodes[initiator].investigations_started }
   proof twins_begin_alike(before, id, cluster.state, twin.world)
@@ -43,12 +47,15 @@ pub fn Watch.new(take cluster: Cluster, initiator: ProcessId) -> Watch {
     identical(cluster.state.views.get(each), before.views.get(each))
   }
 
-  Watch { cluster, id, twin }
+  proof nothing_has_moved(at_start, cluster.state.views)
+  proof nothing_has_moved(at_start, at_start)
+  Watch { cluster, id, at_start, twin }
 }
 
 pub fn Watch.perform(edit self, mover: ProcessId, move: Move) {
   proved require @cluster.state.allows(mover, move)
-  claim is_step(old @cluster.state, mover, move, @cluster.state) and @id == old @id
+  claim is_step(old @cluster.state, mover, move, @cluster.state)
+  claim @id == old @id and identical(@at_start, old @at_start)
 
   spec before = @cluster.state
   spec was = @twin.world
@@ -70,6 +77,7 @@ pub fn Watch.perform(edit self, mover: ProcessId, move: Move) {
   prove is_view_step(was, mover, @twin.world)
   proof twin_is_current(@cluster.state, @id, @twin.world)
   proof trapped_stay_unmoved(before.views, mover, views, was, @twin.world)
+  proof deadlocks_still_last(@at_start, before.views, mover, views, was, @twin.world)
 }
 
 pub fn Watch.verdict(self) -> Verdict? {
@@ -95,7 +103,45 @@ pub fn Watch.verdict(self) -> Verdict? {
       and every id, finding in named { is_right(@cluster.state.views, named.keys(), id, finding) }
   }
 
+  // It names each process that it reached and that was deadlocked when it began, and counts every
+  // reply that could never come then.
+  claim every group: List<ProcessId> {
+    if result is some(named) and is_deadlock(@at_start, group) {
+      every id in group {
+        if @has_reached(id) {
+          named.has(id) and named[id].lost >= owed_by(@at_start, group, id)
+        }
+      }
+    }
+  }
+
+  // It has reached its initiator, and whoever a process was waiting for when it was reached.
+  claim if result is not none {
+    @has_reached(@id.initiator) and every _, node in @cluster.state.nodes {
+      every helper: ProcessId {
+        if node.investigations.get(@id) is some(part) and awaits(part.tally.view, helper) {
+          @has_reached(helper)
+        }
+      }
+    }
+  }
+
   verdict = try @twin.verdict()
   proof verdict_is_true(@cluster.state.views, @twin.world, verdict)
+  prove every id: ProcessId { @has_reached(id) == @twin.world.is_reached(id) }
+  prove every group: List<ProcessId> {
+    every id in group {
+      if is_deadlock(@at_start, group) and @twin.world.is_reached(id) {
+        verdict.has(id) and verdict[id].lost >= owed_by(@at_start, group, id)
+      }
+    }
+  } by {
+    verdict_misses_nothing(@at_start, @twin.world, verdict, group, id)
+  }
+
   verdict
+}
+
+pub spec fn Watch.has_reached(self, id: ProcessId) -> Bool {
+  @cluster.state.nodes.get(id) is some(node) and node.investigations.has(@id)
 }
