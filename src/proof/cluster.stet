@@ -21,6 +21,7 @@ pub type Move =
 pub type Cluster { pub readonly state: State }
   claim views_are_current(@state)
   claim messages_hold(@state)
+  claim receipts_hold(@state)
   claim records_hold(@state)
 
 // This has no claims of its own, so that lemmas can compare it before and after a move.
@@ -119,6 +120,12 @@ pub spec fn messages_hold(state: State) -> Bool {
   }
 }
 
+pub spec fn receipts_hold(state: State) -> Bool {
+  every message: Message {
+    state.sent.has(:message(message)) or not state.sent.has(:receipt(message))
+  }
+}
+
 // A node's records are only of what has really happened.
 pub spec fn records_hold(state: State) -> Bool {
   (every _, node in state.nodes {
@@ -176,6 +183,7 @@ proof fn step_is_a_move(before: State, id: ProcessId, move: Move, after: State) 
 proof fn messages_are_kept(before: State, id: ProcessId, move: Move, after: State) {
   require is_step(before, id, move, after), views_are_current(before), messages_hold(before)
   claim messages_hold(after)
+  claim if receipts_hold(before) { receipts_hold(after) }
 }
 
 proof fn records_are_kept(before: State, id: ProcessId, move: Move, after: State) {

@@ -33,7 +33,7 @@ pub type Investigation {
 pub fn Investigation.new(views: Views, initiator: ProcessId) -> Investigation {
   require views.has(initiator)
   claim identical(result.world.views, views) and result.world.initiator == initiator
-  claim is_just_started(result.world)
+  claim is_just_started(result.world) and result.delivered.is_empty()
 
   var world = World { views, initiator, parts: participants(views, initiator), sent: Set() }
   start(edit world.parts[initiator], edit world.sent, proof_only(views))

@@ -19,9 +19,7 @@ spec fn has_same_parts(state: State, id: InvestigationId, world: World) -> Bool 
 
 spec fn has_same_signals(state: State, id: InvestigationId, world: World) -> Bool {
   every message: Message {
-    if state.sent.has(:message(message))
-        and message.body is :signal(named, signal)
-        and named == id {
+    if state.sent.has(:message(message)) and signal_of(message, id) is some(signal) {
       world.sent.has(signal) and message.to == signal.recipient()
     }
   }
@@ -92,4 +90,105 @@ spec fn follows(was: World, mover: ProcessId, views: Views, now: World) -> Bool 
       and now.is_untouched(mover)
       and identical(now.views.get(mover), views.get(mover))
   }
+}
+
+// Each of the twin's signals is in a message, and was delivered if that was.
+spec fn has_same_deliveries(
+  state: State,
+  id: InvestigationId,
+  sent: Set<Signal>,
+  delivered: Set<Signal>,
+) -> Bool {
+  (every signal in sent { is_carried(state, id, signal) }) and every message: Message {
+    if state.sent.has(:receipt(message)) and signal_of(message, id) is some(signal) {
+      delivered.has(signal)
+    }
+  }
+}
+
+spec fn is_carried(state: State, id: InvestigationId, signal: Signal) -> Bool {
+  any message: Message {
+    state.sent.has(:message(message)) and signal_of(message, id) == signal
+  }
+}
+
+proof fn first_signals_are_sent(
+  before: State,
+  id: InvestigationId,
+  after: State,
+  world: World,
+  delivered: Set<Signal>,
+) {
+  require is_step(before, id.initiator, :investigate, after)
+  require is_faithful_step(before, id.initiator, :investigate, after)
+  require views_are_current(before),
+    messages_hold(before),
+    records_hold(before),
+    receipts_hold(before)
+  require is_about(:investigate, before.nodes[id.initiator], id)
+  require is_just_started(world),
+    world.initiator == id.initiator,
+    identical(world.views, before.views)
+  claim has_same_deliveries(after, id, world.sent, delivered)
+
+  prove not before.has_started(id)
+  prove not before.nodes[id.initiator].investigations.has(id)
+  prove every signal in world.sent { is_carried(after, id, signal) } by {
+    prove after.has_sent(id.initiator, signal.recipient(), :signal(id, signal))
+  }
+}
+
+proof fn signal_keeps_deliveries(
+  before: State,
+  mover: ProcessId,
+  move: Move,
+  after: State,
+  id: InvestigationId,
+  was: World,
+  delivered: Set<Signal>,
+  signal: Signal,
+  now: World,
+  now_delivered: Set<Signal>,
+) {
+  require is_step(before, mover, move, after), is_faithful_step(before, mover, move, after)
+  require is_about(move, before.nodes[mover], id),
+    cause_of(move) == signal,
+    mover == signal.recipient()
+  require has_same_parts(before, id, was), has_same_deliveries(before, id, was.sent, delivered)
+  require has_taken_effect(was, signal, now), views_are_current(before)
+  require now_delivered.has(signal), every each in delivered { now_delivered.has(each) }
+  claim has_same_deliveries(after, id, now.sent, now_delivered)
+
+  prove every each in now.sent { is_carried(after, id, each) } by {
+    if was.sent.has(each) {
+      prove is_carried(before, id, each)
+    } else {
+      prove after.has_sent(mover, each.recipient(), :signal(id, each))
+    }
+  }
+}
+
+proof fn other_move_keeps_deliveries(
+  before: State,
+  mover: ProcessId,
+  move: Move,
+  after: State,
+  id: InvestigationId,
+  sent: Set<Signal>,
+  delivered: Set<Signal>,
+) {
+  require is_step(before, mover, move, after), not is_about(move, before.nodes[mover], id)
+  require has_same_deliveries(before, id, sent, delivered)
+  claim has_same_deliveries(after, id, sent, delivered)
+}
+
+proof fn missing_signal_is_resent(
+  state: State,
+  id: InvestigationId,
+  sent: Set<Signal>,
+  delivered: Set<Signal>,
+) {
+  require messages_hold(state), has_same_deliveries(state, id, sent, delivered)
+  claim (every signal in sent { delivered.has(signal) })
+    or any message: Message { is_missing(state, id, message) }
 }

@@ -10,11 +10,12 @@ import ../participant { Signal, Verdict }
 import ../request { ProcessId }
 import ./cluster {
   Cluster, Move, State, cause_of, is_about, is_faithful_step, is_step, messages_hold, part_of,
-  records_hold, views_are_current,
+  receipts_hold, records_hold, views_are_current,
 }
 import ./deadlock { Views, awaits, is_deadlock, is_granted, is_way_out, owed_by, pending }
 import ./investigation {
-  Investigation, World, has_taken_effect, is_just_started, is_right, is_unreached_update, reaches,
+  Investigation, World, has_taken_effect, is_just_started, is_right, is_same_errand,
+  is_unreached_update, reaches,
 }
 import ./moves { are_unmoved, is_move, is_unmoved }
 
@@ -28,6 +29,7 @@ pub type Watch {
 }
   claim has_same_parts(@cluster.state, @id, @twin.world)
   claim has_same_signals(@cluster.state, @id, @twin.world)
+  claim has_same_deliveries(@cluster.state, @id, @twin.world.sent, @twin.delivered)
   claim trapped_are_unmoved(@cluster.state.views, @twin.world)
   claim deadlocks_last(@at_start, @cluster.state.views, @twin.world.views)
 
@@ -43,6 +45,7 @@ pub fn Watch.new(take cluster: Cluster, initiator: ProcessId) -> Watch {
   cluster.perform(initiator, :investigate)
   id = InvestigationId { initiator, number: cluster.state.nodes[initiator].investigations_started }
   proof twins_begin_alike(before, id, cluster.state, twin.world)
+  proof first_signals_are_sent(before, id, cluster.state, twin.world, twin.delivered)
   prove every each: ProcessId {
     identical(cluster.state.views.get(each), before.views.get(each))
   }
@@ -59,18 +62,24 @@ pub fn Watch.perform(edit self, mover: ProcessId, move: Move) {
 
   spec before = @cluster.state
   spec was = @twin.world
+  spec delivered = @twin.delivered
   @cluster.perform(mover, move)
   if move is :receive(:message(message))
       and message.body is :signal(named, signal)
       and named == @id {
     @twin.deliver(signal)
     proof signal_keeps_twins(before, mover, move, @cluster.state, @id, was, signal, @twin.world)
+    proof signal_keeps_deliveries(
+      before, mover, move, @cluster.state, @id, was, delivered, signal, @twin.world,
+      @twin.delivered,
+    )
   } else {
     if not @cluster.state.nodes[mover].investigations.has(@id) {
       @twin.update(mover, @cluster.state.views[mover])
     }
 
     proof other_move_keeps_twins(before, mover, move, @cluster.state, @id, was, @twin.world)
+    proof other_move_keeps_deliveries(before, mover, move, @cluster.state, @id, was.sent, delivered)
   }
 
   spec views = @cluster.state.views
@@ -82,6 +91,10 @@ pub fn Watch.perform(edit self, mover: ProcessId, move: Move) {
 
 pub fn Watch.verdict(self) -> Verdict? {
   claim identical(result, @cluster.state.nodes[@id.initiator].verdict(@id))
+
+  // There's a verdict once each of its messages has got through. Until then, one that hasn't is
+  // still being resent.
+  claim result is not none or any message: Message { is_missing(@cluster.state, @id, message) }
 
   // There's no verdict while any node has an unanswered probe.
   claim if result is not none {
@@ -126,6 +139,7 @@ pub fn Watch.verdict(self) -> Verdict? {
     }
   }
 
+  proof missing_signal_is_resent(@cluster.state, @id, @twin.world.sent, @twin.delivered)
   verdict = try @twin.verdict()
   proof verdict_is_true(@cluster.state.views, @twin.world, verdict)
   prove every id: ProcessId { @has_reached(id) == @twin.world.is_reached(id) }
@@ -144,4 +158,30 @@ pub fn Watch.verdict(self) -> Verdict? {
 
 pub spec fn Watch.has_reached(self, id: ProcessId) -> Bool {
   @cluster.state.nodes.get(id) is some(node) and node.investigations.has(@id)
+}
+
+spec fn signal_of(message: Message, id: InvestigationId) -> Signal? {
+  if message.body is :signal(named, signal) and named == id { signal } else { none }
+}
+
+// A message has a receipt from the moment that it first arrives.
+spec fn is_missing(state: State, id: InvestigationId, message: Message) -> Bool {
+  signal_of(message, id) is not none
+    and state.sent.has(:message(message))
+    and not state.sent.has(:receipt(message))
+    and state.nodes.get(message.from) is some(sender)
+    and sender.should_resend(message)
+}
+
+// However often packets are lost or repeated, one process sends another at most one probe of each
+// kind, and each reply is to one of those. So there are only so many messages to get through.
+pub proof fn signals_are_few(watch: Watch, one: Message, other: Message) {
+  require watch.cluster.state.sent.has(:message(one)), watch.cluster.state.sent.has(:message(other))
+  claim match (signal_of(one, watch.id), signal_of(other, watch.id)) {
+    (some(:probe(first)), some(:probe(second))) | (some(:reply(first)), some(:reply(second))) =>
+      first == second or not is_same_errand(first, second)
+    else => true
+  }
+
+  prove every signal in watch.twin.world.sent { watch.twin.sent().has(signal) }
 }
