@@ -35,6 +35,7 @@ pub type Node {
   pub readonly investigations_started: Size = 0,
   unconfirmed: Set<Message> = Set(),
 }
+  claim every _, part in @investigations { part.tally.me == @id }
   claim every method { freezes_once(old self, self) }
 
 // An investigation starts from the view that the process has just then, and keeps it for good.

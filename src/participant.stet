@@ -36,6 +36,8 @@ pub fn Participant.is_initiator(self) -> Bool { @tally.me == @tally.initiator }
 // This and `receive` return the signals to send.
 pub fn Participant.start(edit self) -> List<Signal> {
   require @is_initiator()
+  claim never panics
+  claim terminates
 
   probes = @send(@tally.notify())
   probes + @finish_wave()
@@ -43,6 +45,8 @@ pub fn Participant.start(edit self) -> List<Signal> {
 
 pub fn Participant.receive(edit self, signal: Signal) -> List<Signal> {
   require signal.recipient() == @tally.me
+  claim never panics
+  claim terminates
 
   match signal {
     :probe(probe) => @receive_probe(probe)

@@ -2,7 +2,7 @@
 // like, and any packet that was ever sent can be delivered next, any number of times or never.
 //
 // The command doesn't use this module. It's here for its claims.
-import ../node { Body, InvestigationId, Message, Node, Packet }
+import ../node { Body, InvestigationId, Message, Node, Packet, keeps_resending }
 import ../participant { Participant, Signal }
 import ../process { View }
 import ../request { ProcessId, RequestNumber }
@@ -114,7 +114,8 @@ pub spec fn messages_hold(state: State) -> Bool {
         and match message.body {
           :request(number) => state.has_requested(message.from, number)
           :grant(number) => sender.process.view.has_granted(message.to, number)
-          :signal(investigation, _) => state.has_started(investigation)
+          :signal(investigation, signal) =>
+            state.has_started(investigation) and message.to == signal.recipient()
         }
     }
   }
@@ -166,7 +167,7 @@ pub spec fn is_faithful_step(before: State, id: ProcessId, move: Move, after: St
 }
 
 fn State.perform(edit self, id: ProcessId, move: Move) {
-  proved require @allows(id, move)
+  proved require @allows(id, move), views_are_current(self), messages_hold(self)
   claim is_step(old self, id, move, self)
   claim is_faithful_step(old self, id, move, self)
 

@@ -31,8 +31,9 @@ pub type Investigation {
 
 // `views` has each process's view as the investigation begins.
 pub fn Investigation.new(views: Views, initiator: ProcessId) -> Investigation {
-  require views.has(initiator)
+  proved require views.has(initiator)
   claim identical(result.world.views, views) and result.world.initiator == initiator
+  claim never panics
   claim is_just_started(result.world) and result.delivered.is_empty()
 
   var world = World { views, initiator, parts: participants(views, initiator), sent: Set() }
@@ -67,6 +68,7 @@ pub fn Investigation.sent(self) -> List<Signal> {
 pub fn Investigation.update(edit self, id: ProcessId, view: View) {
   proved require @world.parts.has(id) and not @world.is_reached(id)
   proved require keeps_grants(@world.views[id], view)
+  claim never panics
   claim is_unreached_update(old @world, id, @world) and identical(@world.views[id], view)
   claim @world.is_untouched(id) and identical(@delivered, old @delivered)
 
@@ -76,8 +78,9 @@ pub fn Investigation.update(edit self, id: ProcessId, view: View) {
 }
 
 pub fn Investigation.deliver(edit self, signal: Signal) {
-  require @world.sent.has(signal), @world.parts.has(signal.recipient())
+  proved require @world.sent.has(signal), @world.parts.has(signal.recipient())
   claim identical(@world.views, old @world.views) and @world.initiator == old @world.initiator
+  claim never panics
   claim has_taken_effect(old @world, signal, @world)
   claim reaches(old @world, signal, @world)
   claim every each: Signal {
@@ -101,6 +104,7 @@ pub fn Investigation.deliver(edit self, signal: Signal) {
 }
 
 pub fn Investigation.verdict(self) -> Verdict? {
+  claim never panics
   claim identical(result, @world.parts[@world.initiator].verdict())
 
   // There's a verdict as soon as each signal has got through once.

@@ -2,16 +2,45 @@
 part of cluster
 
 fn perform(edit node: Node, edit sent: Set<Packet>, move: Move) {
+  proved require if move is :receive(packet) { is_addressed_to(packet, node.id) }
   claim node_step(old node, move, node)
   claim packets_step(old node, old sent, move, node, sent)
   claim signals_step(old node, old sent, move, node, sent)
 
-  sent.extend(match move {
+  packets = act(edit node, move)
+  sent.extend(packets)
+}
+
+fn act(edit node: Node, move: Move) -> List<Packet> {
+  proved require if move is :receive(packet) { is_addressed_to(packet, node.id) }
+  claim node_step(old node, move, node)
+  claim keeps_resending(
+    old node,
+    result,
+    node,
+    if move is :receive(:receipt(of)) { of } else { none },
+  )
+  claim every message: Message { result.has(:receipt(message)) == (received(move) == message) }
+  claim every message: Message {
+    if result.has(:message(message)) { is_warranted(message, old node, move, node) }
+  }
+
+  claim if move is :grant(waiter, number) {
+    result.has(:message(Message { from: node.id, to: waiter, body: :grant(number) }))
+  }
+
+  claim every investigation: InvestigationId {
+    if is_about(move, old node, investigation) {
+      acts_as_participant(old node, investigation, cause_of(move), node, result)
+    }
+  }
+
+  match move {
     :ask(needed, helpers) => node.ask(needed, helpers)
     :grant(waiter, number) => node.grant(waiter, number)
     :investigate => investigate(edit node)
     :receive(packet) => receive(edit node, packet)
-  })
+  }
 }
 
 fn investigate(edit node: Node) -> List<Packet> {
@@ -26,7 +55,20 @@ fn investigate(edit node: Node) -> List<Packet> {
   node.investigate().1
 }
 
+spec fn is_addressed_to(packet: Packet, id: ProcessId) -> Bool {
+  packet.recipient() == id
+    and if packet is :message(message) and message.body is :signal(_, signal) {
+      signal.recipient() == id
+    }
+}
+
 fn receive(edit node: Node, packet: Packet) -> List<Packet> {
+  proved require is_addressed_to(packet, node.id)
+
+  // No packet that a node could send makes another panic or hang.
+  claim never panics
+  claim terminates
+
   claim if packet is :message(message) and message.body is :signal(investigation, signal) {
     acts_as_participant(old node, investigation, signal, node, result)
   }
@@ -76,13 +118,13 @@ spec fn view_step(was: View, move: Move, now: View) -> Bool {
       and every other, latest in now.granted {
         was.granted.get(other) == latest or (other == waiter and latest == number)
       }
-    :investigate | :receive(_) => has_only_waited(was, now)
-      and every helper in was.request.pending {
-        is_granting = received(move) is some(message)
-          and message.from == helper
-          and message.body == :grant(was.request.number)
-        now.request.pending.has(helper) == not is_granting
-      }
+    :investigate => identical(now, was)
+    :receive(_) => has_only_waited(was, now) and every helper in was.request.pending {
+      is_granting = received(move) is some(message)
+        and message.from == helper
+        and message.body == :grant(was.request.number)
+      now.request.pending.has(helper) == not is_granting
+    }
   }
 }
 
@@ -107,6 +149,16 @@ pub spec fn node_step(was: Node, move: Move, now: Node) -> Bool {
     }
 }
 
+// A node may send this message in this move.
+spec fn is_warranted(message: Message, was: Node, move: Move, now: Node) -> Bool {
+  message.from == was.id and now.should_resend(message) and match message.body {
+    :request(number) => number == now.process.view.request.number
+    :grant(number) => now.process.view.has_granted(message.to, number)
+    :signal(investigation, signal) =>
+      is_about(move, was, investigation) and message.to == signal.recipient()
+  }
+}
+
 pub spec fn packets_step(
   was: Node,
   sent_before: Set<Packet>,
@@ -129,11 +181,7 @@ pub spec fn packets_step(
     })
     and every message: Message {
       if sent.has(:message(message)) and not sent_before.has(:message(message)) {
-        message.from == was.id and now.should_resend(message) and match message.body {
-          :request(number) => number == now.process.view.request.number
-          :grant(number) => now.process.view.has_granted(message.to, number)
-          :signal(investigation, _) => is_about(move, was, investigation)
-        }
+        is_warranted(message, was, move, now)
       }
     }
 }
