@@ -86,6 +86,7 @@ pub proof fn was_short(
   require is_update(before, id, after), waiter != id, is_short(after, group, waiter)
   claim is_short(before, group, waiter)
 
+  // An update can only add grants.
   count_implied(
     pending(before, waiter),
     helper => group.has(helper) and not is_granted(after, helper, waiter),
@@ -117,6 +118,8 @@ pub proof fn deadlock_has_no_way_out(
     deadlock_has_no_way_out(views, group, order, count - 1)
     waiter = order[count - 1]
     running = order[..count - 1]
+
+    // Were it a member, some helper would be both an earlier process and one that owes it a reply.
     counts_overlap(
       pending(views, waiter),
       helper => group.has(helper) and not is_granted(views, helper, waiter),

@@ -74,8 +74,6 @@ pub proof fn stays_unmoved(
     prove every helper in group {
       is_granted(before, helper, mover) == is_granted(base, helper, mover)
     }
-
-    prove is_unmoved(base, after, group, mover)
   }
 }
 
@@ -96,6 +94,7 @@ pub proof fn no_move_ends_a_deadlock(before: Views, mover: ProcessId, after: Vie
       is_deadlock(after, group) and every id in group { is_blocked(after[id]) }
     }
   } by {
+    // No member has moved, so each is owed just what it was.
     stays_unmoved(before, before, mover, after, group)
     stays_deadlocked(before, after, group)
   }

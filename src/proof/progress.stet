@@ -60,7 +60,6 @@ proof fn is_sent_once(world: World, signal: Signal, probe: Probe) {
   claim not world.sent.has(:probe(probe))
 
   signal_is_expected(world, signal)
-  sender_is_justified(world, probe)
 }
 
 proof fn progress_is_kept(

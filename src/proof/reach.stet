@@ -81,9 +81,9 @@ proof fn only_a_notice_reaches(world: World, signal: Signal) {
     or (signal is :probe(probe) and probe.purpose is :notify(_) and not world.has_seen(probe))
 
   match signal {
+    // A reply goes to the sender of its probe.
     :reply(probe) => { prove world.sent.has(:probe(probe)) }
     :probe(probe) => {
-      sender_is_justified(world, probe)
       sender = world.parts[probe.from].tally
       if probe.purpose is :pretend_grant {
         notice = Probe {
@@ -95,7 +95,6 @@ proof fn only_a_notice_reaches(world: World, signal: Signal) {
         prove world.sent.has(:probe(notice))
       } else if probe.purpose is :poll {
         notice = Probe { ..probe, purpose: :notify(sender.view.request.number) }
-        prove world.sent.has(:probe(notice))
         prove world.has_seen(notice)
         prove is_handled(notice, world.parts[probe.to].tally, world.sent)
       } else if world.has_seen(probe) {
@@ -228,6 +227,8 @@ proof fn reached_are_polled(world: World) {
 
   polled = world.parts.keys().filter(id => world.is_polled(id))
   prove every id: ProcessId { polled.has(id) == world.is_polled(id) }
+
+  // A poll follows each notice, so no notice leads away from the polled processes.
   prove every probe: Probe {
     if world.sent.has(:probe(probe)) and probe.purpose is :notify(_) and polled.has(probe.from) {
       polled.has(probe.to)
@@ -237,7 +238,6 @@ proof fn reached_are_polled(world: World) {
   }
 
   prove is_closed(world.sent, polled)
-  prove every id: ProcessId { world.is_polled(id) == world.is_reached(id) }
   prove every id, view in world.views {
     every helper: ProcessId {
       if world.is_reached(id) and awaits(view, helper) { world.is_polled(helper) }

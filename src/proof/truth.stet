@@ -26,12 +26,6 @@ proof fn nothing_has_moved(base: Views, now: Views) {
 proof fn twin_is_current(state: State, id: InvestigationId, world: World) {
   require views_are_current(state), has_same_parts(state, id, world)
   claim is_current_until_frozen(state.views, world)
-
-  prove every each, node in state.nodes {
-    world.is_reached(each) or identical(world.views[each], state.views[each])
-  } by {
-    prove identical(world.parts[each], part_of(node, id))
-  }
 }
 
 // A move freezes the mover's view, or finds it frozen, or else updates it.
@@ -80,14 +74,10 @@ proof fn verdict_is_true(views: Views, world: World, named: Verdict) {
     }
   }
 
-  prove is_deadlock(world.views, named.keys())
-  prove world.is_trapped(named.keys())
-  prove are_unmoved(world.views, views, named.keys())
   prove every id, finding in named { is_right(views, named.keys(), id, finding) } by {
     moves.is_owed_the_same(world.views, views, named.keys(), id)
   }
 
-  prove is_deadlock(views, named.keys())
   prove every order: List<ProcessId> {
     if is_way_out(views, order) {
       every id in order { not named.has(id) }
@@ -124,7 +114,6 @@ proof fn deadlocks_still_last(
     }
   } by {
     moves.stays_unmoved(at_start, before, mover, after, group)
-    prove every id in group { is_unmoved(at_start, now.views, group, id) } by { cases id == mover }
   }
 }
 
@@ -147,9 +136,7 @@ proof fn verdict_misses_nothing(
   moves.stays_deadlocked(at_start, world.views, group)
   moves.is_owed_the_same(at_start, world.views, group, id)
   prove world.is_trapped(group)
-  prove every helper in pending(world.views, id) { world.is_reached(helper) } by {
-    prove awaits(world.views[id], helper)
-  }
+  prove every helper in pending(world.views, id) { world.is_reached(helper) }
 
   deadlock.count_implied(
     pending(world.views, id),

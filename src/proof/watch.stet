@@ -46,9 +46,6 @@ pub fn Watch.new(take cluster: Cluster, initiator: ProcessId) -> Watch {
   id = InvestigationId { initiator, number: cluster.state.nodes[initiator].investigations_started }
   proof twins_begin_alike(before, id, cluster.state, twin.world)
   proof first_signals_are_sent(before, id, cluster.state, twin.world, twin.delivered)
-  prove every each: ProcessId {
-    identical(cluster.state.views.get(each), before.views.get(each))
-  }
 
   proof nothing_has_moved(at_start, cluster.state.views)
   proof nothing_has_moved(at_start, at_start)
