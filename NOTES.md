@@ -23,6 +23,7 @@
 - "No deadlock" is about the processes that the investigation reached, at the time it began. A
   deadlock that forms while it runs may or may not be named, depending on the seed.
 - A helper whose grant is still in transit is probed too, so a deadlock behind it is named.
+- A grant that's sent over a cut link arrives once the link has healed and its delay is over.
 - A request needs from one to all of its helpers, and can't list one twice. It may list the process
   that makes it, which can't grant until it's running again.
 - A repeated grant, or one for a request that's over, is allowed and changes nothing.

@@ -56,25 +56,46 @@ network is simulated.
 
 ## What's proved
 
-These hold for one investigation, among any number of processes with any frozen views, however its
-probes and replies are lost, repeated or reordered. src/proof/ proves them of the program's own
-tallies and participants.
+These hold for any number of the program's own nodes, whose processes go on requesting and granting
+while any number of investigations run, however packets are lost, repeated or reordered. The claims
+on a verdict are in src/proof/watch.stet, and src/proof/deadlock.stet defines deadlock.
 
-- A process that could gather enough grants, going by the frozen views, is never named. A grant
-  counts once its helper's view has it as sent, and each helper counts once.
-- A verdict names each process that's deadlocked in those views, if it's the initiator or the
-  initiator waits for it, however indirectly. It has the exact number of replies that can never come.
-- There's no verdict while any process has an unanswered probe.
+- **Nobody is named wrongly.** A process that could gather enough grants is never named. Each named
+  process is deadlocked, and stays blocked whatever anyone does next. The replies that are said to
+  never come are just those that only named processes could still send.
+- **Nobody within reach is missed.** A verdict names each process that it reached and that was
+  deadlocked when it began, and counts every reply that could never come then. It has reached its
+  initiator, and every helper that a process was waiting for when the first probe came to it.
+- **A grant counts from the moment that it's sent,** and only for the request that it answers. Each
+  helper counts once. A pretend grant leaves the real process alone.
+- **Investigations don't share tallies.** Each starts afresh from the view that a process has when
+  it's first reached, and keeps that view. A packet changes no investigation but the one it names.
+- **There's no verdict while any node has an unanswered probe.**
+- **Losses and repeats only delay a verdict.** There is one as soon as each of the investigation's
+  messages has arrived once, and a node says to resend every message until it has arrived. There are
+  only so many, since a node sends another at most one probe of each of the four kinds, and each
+  reply is to one of those. No packet from a node makes another panic or hang.
 
-It's also proved that a packet changes no investigation but the one that it names, that a helper
-records a grant as it makes it, and that a grant for an earlier request doesn't count for a new one.
+### Where the proofs stop
+
+- They're about the nodes, and suppose that the network delivers only packets that were sent, each
+  to its recipient. That the simulator does so, and really resends when a node says to, is tested.
+- A deadlock that forms after an investigation began may be missed by it, and so may a reply that's
+  lost only because of that deadlock.
+- They don't say how long a verdict takes, or that memory lasts.
+- `stet prove` lists as assumed that `effect.of` returns. That only calls a participant's `start` or
+  `receive`, as the node itself does, and both are proved to return.
 
 ## What's only tested
 
-- That a verdict does come, when every link lets something through.
-- That views frozen at different moments give a true verdict about the running processes, and that
-  overlapping investigations each start from their own view. Random histories are compared with a
-  plain model after every step.
-- Reading scripts, the simulated network and the printed output. test/large.sh runs 20,000 processes.
+- The simulator: its network, timers, cuts and monitor, and how it plays a script on the nodes.
+  Random histories are compared with a plain model after every step. They cut several links at once,
+  send grants over them, and often end with links still cut.
+- Who is listed as owing a reply when there's no verdict. That's compared with the packets that the
+  network carried.
+- Reading scripts, the printed output, including how many replies short a process is, and the exit
+  codes. The command's whole output is compared with the model's on drawn scripts, and test/large.sh
+  runs 20,000 processes.
 
-That a blocked process neither requests nor grants is checked on every call.
+That a blocked process neither requests nor grants, and that a helper grants only a request that it
+has heard, are checked on every call.

@@ -1,7 +1,8 @@
 // One investigation as a whole, on the worst possible network. The participants are the program's
 // own. Any signal that was ever sent can be delivered next, any number of times or never.
 //
-// The command doesn't use this module. It's here for the claims on `Investigation.verdict`.
+// The command doesn't use this module. It's here for the claims on `Investigation.verdict`, which
+// watch.stet carries over to running nodes.
 import ../participant { Participant, Signal, Verdict }
 import ../process { View }
 import ../request { ProcessId }
