@@ -28,3 +28,38 @@ fn wide_request(helper_count: Size) -> List<Text> {
 test "and so do twice as many helpers of a request that's over" {
   expect bytes_to_play(wide_request(2000)) < bytes_to_play(wide_request(1000)) * 5 / 2
 }
+
+fn packet_count(lines: [Text]) -> Int {
+  simulation.run(script.parse(lines.join("\n")), Conditions { is_traced: true }).trace.size
+}
+
+const crowd_size = 600
+
+// The hub serves some clients, and then asks a crowd of helpers. It's investigated once `arrived`
+// of them have granted. Then it carries on, in case a copy was only put off.
+fn check_cost(client_count: Size, needed: Size, arrived: Size) {
+  served = List.filled_by(client_count, id => "request c{id} 1 of hub\ngrant hub to c{id}\nwait")
+  helpers = List.filled_by(crowd_size, id => "p{id}")
+  grants = helpers.map(helper => "grant {helper} to hub\nwait")
+  before = served
+    + ["request hub {needed} of {helpers.join(" ")}\nrequest last 1 of hub\nwait"]
+    + grants[..arrived]
+  after = grants[arrived..] + ["grant hub to last\nwait\ninvestigate bystander"]
+
+  plain = before + after
+  investigated = before + ["investigate last\nwait"] + after
+  packets = packet_count(investigated) - packet_count(plain)
+  expect bytes_to_play(investigated) - bytes_to_play(plain) <= 600 * packets
+}
+
+test "an investigation takes memory for its own packets, and not for a process's past" {
+  needed = each(1, crowd_size)
+  arrived = each(0, 1, crowd_size - 1, crowd_size)
+  check_cost(each(0, crowd_size), needed, arrived)
+}
+
+type Share = Int where 0 <= it <= crowd_size
+
+test "whatever that past was" (client_count: Share, needed: Share, arrived: Share) {
+  check_cost(client_count, max(needed, 1), arrived)
+}
