@@ -1,4 +1,5 @@
 // A process's real requests and grants, and the view of them that an investigation freezes.
+import ./grants { Grants }
 import ./request { ProcessId, Request, RequestNumber }
 
 // All that an investigation needs to know about one process.
@@ -6,7 +7,7 @@ pub data View {
   // Its latest request. Before the first, this is one that needs nothing.
   request: Request = Request(0, 0, Set()),
   // The latest request that it has granted to each waiter, whether or not the grant has arrived.
-  granted: Map<ProcessId, RequestNumber> = Map(),
+  granted: Grants = Grants(),
 }
 
 // A grant of a later request stands for the earlier ones too, since the waiter got past those.
@@ -53,9 +54,11 @@ pub fn Process.grant(edit self, waiter: ProcessId, number: RequestNumber) {
 
   // A grant is on record from the moment that it's sent, and no later grant erases it.
   claim @view.has_granted(waiter, number)
-  claim every other, latest in old @view.granted { @view.has_granted(other, latest) }
+  claim every other: ProcessId {
+    if (old @view.granted).get(other) is some(latest) { @view.has_granted(other, latest) }
+  }
 
-  if not @view.has_granted(waiter, number) { @view.granted[waiter] = number }
+  if not @view.has_granted(waiter, number) { @view.granted.put(waiter, number) }
 }
 
 pub fn Process.receive_grant(edit self, helper: ProcessId, number: RequestNumber) {

@@ -23,7 +23,9 @@ test "a blocked process notifies its helpers once, and grants when enough of the
 
 test "a blocked process vouches for a grant that it has sent, but not for a newer request" {
   number = each(3, 4)
-  var tally = Tally(b, a, View { ..waiting(1, [c]), granted: Map.of_pairs([(a, 3)]) })
+  var view = waiting(1, [c])
+  view.granted.put(a, 3)
+  var tally = Tally(b, a, view)
   expect tally.handle(from(a, :notify(number))).has(to(a, :pretend_grant)) == (number == 3)
 }
 

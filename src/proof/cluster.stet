@@ -48,7 +48,7 @@ pub fn Cluster.new(ids: Set<ProcessId>) -> Cluster {
 spec fn is_new(node: Node, id: ProcessId) -> Bool {
   node.id == id
     and node.investigations.is_empty()
-    and node.process.view.granted.is_empty()
+    and (every waiter: ProcessId { node.process.view.granted.get(waiter) is none })
     and every waiter: ProcessId { not node.process.has_heard(waiter, 0) }
 }
 
@@ -140,8 +140,10 @@ pub spec fn records_hold(state: State) -> Bool {
       }
     })
     and every id, view in state.views {
-      every waiter, number in view.granted {
-        state.has_requested(waiter, number) and state.has_sent(id, waiter, :grant(number))
+      every waiter: ProcessId {
+        if view.granted.get(waiter) is some(number) {
+          state.has_requested(waiter, number) and state.has_sent(id, waiter, :grant(number))
+        }
       }
     }
 }
@@ -209,8 +211,12 @@ proof fn records_are_kept(before: State, id: ProcessId, move: Move, after: State
   }
 
   prove every helper, view in after.views {
-    every waiter, number in view.granted {
-      after.has_requested(waiter, number) and after.has_sent(helper, waiter, :grant(number))
+    every waiter: ProcessId {
+      every number: RequestNumber {
+        if view.granted.get(waiter) == number {
+          after.has_requested(waiter, number) and after.has_sent(helper, waiter, :grant(number))
+        }
+      }
     }
   } by {
     if before.views[helper].granted.get(waiter) == number {

@@ -60,8 +60,10 @@ pub spec fn awaits(view: View, helper: ProcessId) -> Bool {
 }
 
 pub spec fn keeps_grants(was: View, now: View) -> Bool {
-  every waiter, number in was.granted {
-    now.granted.get(waiter) is some(latest) and latest >= number
+  every waiter: ProcessId {
+    if was.granted.get(waiter) is some(number) {
+      now.granted.get(waiter) is some(latest) and latest >= number
+    }
   }
 }
 

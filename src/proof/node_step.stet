@@ -115,8 +115,10 @@ spec fn view_step(was: View, move: Move, now: View) -> Bool {
       and identical(now.request, was.request)
       and keeps_grants(was, now)
       and now.has_granted(waiter, number)
-      and every other, latest in now.granted {
-        was.granted.get(other) == latest or (other == waiter and latest == number)
+      and every other: ProcessId {
+        if now.granted.get(other) is some(latest) {
+          was.granted.get(other) == latest or (other == waiter and latest == number)
+        }
       }
     :investigate => identical(now, was)
     :receive(_) => has_only_waited(was, now) and every helper in was.request.pending {
