@@ -37,7 +37,7 @@ pub fn Process.ask(edit self, needed: Size, helpers: Set<ProcessId>) -> RequestN
   require not @is_blocked(), needed <= helpers.size
   claim result == @view.request.number and result > old @view.request.number
 
-  @view.request = Request(@view.request.number + 1, needed, helpers)
+  @view.request = Request(@view.request.number + 1, needed, copy helpers)
   @view.request.number
 }
 
@@ -62,7 +62,12 @@ pub fn Process.grant(edit self, waiter: ProcessId, number: RequestNumber) {
 }
 
 pub fn Process.receive_grant(edit self, helper: ProcessId, number: RequestNumber) {
-  claim if number != old @view.request.number { identical(self, old self) }
+  claim if number == old @view.request.number and (old self).is_blocked() {
+    not @view.request.pending.has(helper)
+  } else {
+    identical(self, old self)
+  }
 
-  if number == @view.request.number { @view.request.count_grant(helper) }
+  // A request that's met is left alone, or each late grant would copy it for the frozen views.
+  if number == @view.request.number and @is_blocked() { @view.request.count_grant(helper) }
 }

@@ -10,16 +10,17 @@ pub type Request {
   pub readonly number: RequestNumber,
   pub readonly needed: Size,
   pub readonly asked: Size,
-  pub readonly pending: Set<ProcessId>,  // The helpers whose grants haven't been counted.
+  // The helpers whose grants haven't been counted. The views that investigations freeze share this.
+  pub readonly pending: Frozen<Set<ProcessId>>,
 }
   claim @needed <= @asked and @pending.size <= @asked
 
 pub fn Request.new(number: RequestNumber, needed: Size, take helpers: Set<ProcessId>) -> Request {
   require needed <= helpers.size
   claim result.number == number and result.shortfall() == needed
-  claim result.pending == old helpers
+  claim result.pending.value == old helpers
 
-  Request { number, needed, asked: helpers.size, pending: helpers }
+  Request { number, needed, asked: helpers.size, pending: Frozen.of(helpers) }
 }
 
 // How many more grants it takes. This is negative if more came than were needed.
@@ -36,5 +37,8 @@ pub fn Request.count_grant(edit self, helper: ProcessId) {
 
   claim @number == old @number and @needed == old @needed and @asked == old @asked
 
-  @pending.swap_remove(helper)
+  @pending.edit_value(pending => {
+    // A copy takes as much room as its original, so give room back each time the set has halved.
+    if pending.swap_remove(helper) and pending.size.is_power_of_two() { pending.shrink_to_fit() }
+  })
 }

@@ -110,7 +110,7 @@ spec fn view_step(was: View, move: Move, now: View) -> Bool {
       and now.request.number > was.request.number
       and now.request.needed == needed
       and now.request.asked == helpers.size
-      and now.request.pending == helpers
+      and now.request.pending.value == helpers
     :grant(waiter, number) => not is_blocked(was)
       and identical(now.request, was.request)
       and keeps_grants(was, now)
@@ -122,7 +122,8 @@ spec fn view_step(was: View, move: Move, now: View) -> Bool {
       }
     :investigate => identical(now, was)
     :receive(_) => has_only_waited(was, now) and every helper in was.request.pending {
-      is_granting = received(move) is some(message)
+      is_granting = is_blocked(was)
+        and received(move) is some(message)
         and message.from == helper
         and message.body == :grant(was.request.number)
       now.request.pending.has(helper) == not is_granting
