@@ -201,3 +201,13 @@ test "the trace shows each packet in order of time, and doesn't change the answe
     ]
   })
 }
+
+test "a script whose lines end with a bare CR isn't passed as free of deadlock" with scenarios {
+  input = each("# A circle.\rrequest a 1 of b\rrequest b 1 of a\r", "request a 1 of a\rinvestigate")
+  with_tool(() => {
+    expect run_command("", input: input) == CommandResult {
+      exit_code: 2,
+      stderr: "anytwo: line 1: a line has to end with LF or CR LF\n",
+    }
+  })
+}
