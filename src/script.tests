@@ -50,3 +50,20 @@ test "numbers are checked" {
   ticks = each("-1", "1.5", "99999999999999999999")
   expect complaint("wait {ticks}") == "\"{ticks}\" isn't a number of ticks"
 }
+
+test "no kind of line break lets one line swallow the next" {
+  // These are all the mandatory breaks of Unicode's line breaking algorithm.
+  line_break = each("\n", "\r\n", "\r", "\u{b}", "\u{c}", "\u{85}", "\u{2028}", "\u{2029}")
+  first = each("# A comment", "request a 1 of b", "grant b to a # Why", "investigate", "wait")
+  second = each("request c 1 of d", "investigate", "wait")
+  text = "cut a b\n{first}{line_break}{second}\ninvestigate a"
+  if line_break.ends_with("\n") {
+    expect parse(text).steps.last_items(2).map(step => step.line_number) == [3, 4]
+  } else {
+    expect parse(text) fails ScriptError { line_number: 2, .. }
+  }
+}
+
+test "a stray break at either end of a line hides nothing, and is allowed" {
+  expect parse("\u{c}wait 1\r\r\n# Why\u{2028}\n\rwait 2\r") == parse("wait 1\n\nwait 2")
+}
