@@ -27,6 +27,7 @@
 - A request needs from one to all of its helpers, and can't list one twice. It may list the process
   that makes it, which can't grant until it's running again.
 - A repeated grant, or one for a request that's over, is allowed and changes nothing.
+- Lines end with LF or CR LF. Any other line break between two words is an error, even in a comment.
 - A line that could never run is an error, and then no verdict or trace is printed.
 - An investigation never times out. "No verdict" means that nothing more can get through, and lists
   the processes that owe the initiator a reply. The cut may be further along.

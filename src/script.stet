@@ -37,6 +37,10 @@ pub fn parse(text: Str) -> Script {
   lines = text.lines()
   for index, line in lines {
     line_number = index + 1
+    if has_inner_break(line) {
+      fail ScriptError { line_number, message: "a line has to end with LF or CR LF" }
+    }
+
     words = line.cut('#').0.words().list()
     if words.is_empty() { continue }
     action = parse_action(words[0], words[1..], edit names) catch mistake {
@@ -51,6 +55,13 @@ pub fn parse(text: Str) -> Script {
   }
 
   Script { names, steps }
+}
+
+// An editor may show such a line as two, and the second would pass for a comment or more helpers.
+fn has_inner_break(line: Str) -> Bool {
+  unicode.trim(line).char_list().any(char => {
+    char is '\r' | '\u{b}' | '\u{c}' | '\u{85}' | '\u{2028}' | '\u{2029}'
+  })
 }
 
 fn parse_action(first: Str, rest: [Str], edit names: Set<Text>) -> Action {
