@@ -83,8 +83,6 @@ on a verdict are in src/proof/watch.stet, and src/proof/deadlock.stet defines de
 - A deadlock that forms after an investigation began may be missed by it, and so may a reply that's
   lost only because of that deadlock.
 - They don't say how long a verdict takes, or that memory lasts.
-- `stet prove` lists as assumed that `effect.of` returns. That only calls a participant's `start` or
-  `receive`, as the node itself does, and both are proved to return.
 
 ## What's only tested
 

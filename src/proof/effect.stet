@@ -4,9 +4,19 @@ import ../participant { Participant, Signal }
 
 pub data Effect { part: Participant, signals: List<Signal> }
 
-// With no signal, the participant starts its investigation. To a proof, the result is none if the
-// call doesn't return.
+// With no signal, the participant starts its investigation. The result is none if the signal is for
+// another, or the investigation isn't its own to start.
 pub fn of(part: Participant, cause: Signal?) -> Effect? {
+  claim never panics
+  claim terminates
+
+  is_allowed = if cause is some(signal) {
+    signal.recipient() == part.tally.me
+  } else {
+    part.is_initiator()
+  }
+
+  if not is_allowed { return none }
   var next = copy part
   signals = if cause is some(signal) { next.receive(signal) } else { next.start() }
   Effect { part: next, signals }

@@ -9,6 +9,9 @@ fn perform(edit node: Node, edit sent: Set<Packet>, move: Move) {
 
   packets = act(edit node, move)
   sent.extend(packets)
+  prove every packet: Packet {
+    sent.has(packet) == ((old sent).has(packet) or packets.has(packet))
+  }
 }
 
 fn act(edit node: Node, move: Move) -> List<Packet> {
