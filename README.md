@@ -33,7 +33,7 @@ deadlock, or else with 3 if any gave no verdict, or else with 0. An error exits 
 | `request a 2 of b c d` | a blocks until any two of b, c and d have granted. |
 | `grant b to a` | b grants the latest request that a made of it. |
 | `grant b to a delay 500` | The same, but the grant is in transit for 500 more ticks. |
-| `investigate a` | a investigates itself and all that it waits for, however indirectly. |
+| `investigate a` | a investigates itself and all that it waits for, however indirectly. Each wait is followed only if it lasts until the probe arrives. |
 | `investigate` | A monitor investigates everyone. A script with no investigation gets this as a last line. |
 | `wait 50` | 50 ticks pass. A packet takes from 1 to 10, and a repeat up to 100. |
 | `wait` | Time passes until nothing more can be delivered, as it does when the script ends. |
@@ -71,7 +71,7 @@ on a verdict are in src/proof/watch.stet, and src/proof/deadlock.stet defines de
 - **Investigations don't share tallies.** Each starts afresh from the view that a process has when
   it's first reached, and keeps that view. A packet changes no investigation but the one it names.
 - **There's no verdict while any node has an unanswered probe.**
-- **Losses and repeats only delay a verdict.** There is one as soon as each of the investigation's
+- **Losses and repeats can't stop a verdict.** There is one as soon as each of the investigation's
   messages has arrived once, and a node says to resend every message until it has arrived. There are
   only so many, since a node sends another at most one probe of each of the four kinds, and each
   reply is to one of those. No packet from a node makes another panic or hang.
@@ -82,6 +82,9 @@ on a verdict are in src/proof/watch.stet, and src/proof/deadlock.stet defines de
   to its recipient. That the simulator does so, and really resends when a node says to, is tested.
 - A deadlock that forms after an investigation began may be missed by it, and so may a reply that's
   lost only because of that deadlock.
+- Losses can change a verdict while processes are still requesting and granting, since they change
+  when each view is frozen. If a wait ends before the probe arrives, even an old deadlock behind it
+  is out of reach. A plain `investigate` reaches everyone.
 - They don't say how long a verdict takes, or that memory lasts.
 
 ## What's only tested
@@ -94,6 +97,8 @@ on a verdict are in src/proof/watch.stet, and src/proof/deadlock.stet defines de
 - Reading scripts, the printed output, including how many replies short a process is, and the exit
   codes. The command's whole output is compared with the model's on drawn scripts, and test/large.sh
   runs 20,000 processes.
+- That an investigation takes memory in proportion to its own packets, however many grants and
+  helpers the processes that it reaches have had.
 
 That a blocked process neither requests nor grants, and that a helper grants only a request that it
 has heard, are checked on every call.
