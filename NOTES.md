@@ -11,7 +11,7 @@
   a typo, or `investigate everyone`, prints "no deadlock" and exits with 0 beside a real deadlock.
 - Should all views be frozen at the `investigate` line? Each is frozen when the first probe comes,
   so while requests or grants overlap an investigation, the seed and the losses can change who is
-  named and by how many replies. A `wait` before and after the line gives one answer.
+  named and by how many replies. With no cuts, a `wait` on each side of the line gives one answer.
 - Should nodes forget finished investigations? They keep each until the run ends, so that a late
   repeat can't start it again. That's about 1 KB for each process that it reached, or more if it has
   many helpers. Forgetting would take a third wave of probes.

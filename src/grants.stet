@@ -24,6 +24,7 @@ pub fn Grants.get(self, waiter: ProcessId) -> RequestNumber? {
 
   var tree: read Tree = @root, path = path_to(waiter)
   loop {
+    // The rest of the path leads from this subtree to the same entry.
     invariant tree.get(path) == @root.get(path_to(waiter))
     decreases path
 

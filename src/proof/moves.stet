@@ -50,8 +50,12 @@ pub proof fn is_owed_the_same(base: Views, now: Views, group: [ProcessId], id: P
 
   owed = pending(base, id).filter(helper => group.has(helper) and not is_granted(base, helper, id))
   left = pending(now, id).filter(helper => group.has(helper) and not is_granted(now, helper, id))
+
+  // The two lists have the same members, with no repeats, so they're the same size.
   prove every helper in owed { now[id].request.pending.has(helper) }
   prove every helper in owed { pending(now, id).has(helper) }
+  prove every helper in left { base[id].request.pending.has(helper) }
+  prove every helper in left { pending(base, id).has(helper) }
   prove every helper: ProcessId { owed.has(helper) == left.has(helper) }
   prove owed.all_distinct(helper => helper)
   prove left.all_distinct(helper => helper)

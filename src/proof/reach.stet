@@ -234,6 +234,7 @@ proof fn reached_are_polled(world: World) {
       polled.has(probe.to)
     }
   } by {
+    // A poll follows each notice that its sender had sent.
     poll_spreads(world, probe.from, probe.to)
   }
 

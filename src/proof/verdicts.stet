@@ -53,7 +53,6 @@ proof fn poll_spreads(world: World, waiter: ProcessId, helper: ProcessId) {
   claim world.is_polled(helper)
 
   poll = Probe { from: waiter, to: helper, purpose: :poll }
-  prove world.sent.has(:probe(poll))
 
   // Every probe has been seen, so the helper has acted on this one.
   prove is_handled(poll, world.parts[helper].tally, world.sent)
@@ -66,8 +65,6 @@ proof fn counted_helper_is_able(world: World, waiter: ProcessId, helper: Process
 
   grant = Probe { from: helper, to: waiter, purpose: :pretend_grant }
   prove world.has_seen(grant)
-  prove world.sent.has(:probe(grant))
-  prove is_justified(grant, world.parts[helper].tally, world.views)
 }
 
 proof fn uncounted_helper_is_stuck(world: World, waiter: ProcessId, helper: ProcessId) {
