@@ -211,3 +211,53 @@ test "a script whose lines end with a bare CR isn't passed as free of deadlock" 
     }
   })
 }
+
+fn expect_error(input: Str, message: Str) {
+  options = each("", "--trace")
+  with_tool(() => {
+    expect run_command(options, input: input)
+      == CommandResult { exit_code: 2, stderr: "anytwo: {message}\n" }
+  })
+}
+
+test "a mistyped name isn't passed as free of deadlock" with scenarios {
+  name = each("Auth", "everyone")
+  expect_error(
+    "request auth 1 of web\nrequest web 1 of auth\ninvestigate {name}\n",
+    "line 3: no request names {name}",
+  )
+}
+
+test "a mistyped name hides the verdicts before it too" with scenarios {
+  circle = "request a 1 of b\nrequest b 1 of a\ninvestigate a\nwait\n"
+  expect_error(circle + "investigate everyone\n".repeat(2), "line 5: no request names everyone")
+}
+
+test "the first of several mistyped names is given" with scenarios {
+  expect_error(
+    "request web 1 of store\ncut web stroe\nheal web stroe\ninvestigate wbe\n",
+    "line 2: no request names stroe",
+  )
+}
+
+test "a name may come before its request, and is listed from where it first came" with scenarios {
+  script_text = """
+    cut b a
+    heal a b
+    investigate c
+    wait
+    request a 2 of b c
+    request b 1 of a
+    wait
+    investigate c
+    investigate a
+    """
+
+  expect_answer(script_text, 1, """
+    investigation by c (line 3): no deadlock
+    investigation by c (line 8): no deadlock
+    investigation by a (line 9): 2 processes deadlocked
+      b is 1 reply short: it needs 1 of 1, and 1 can never come
+      a is 1 reply short: it needs 2 of 2, and 1 can never come
+    """)
+}
