@@ -18,6 +18,12 @@ pub data Script { names: Set<Text> = Set(), steps: List<Step> = [] }
 
 pub fn Script.name(self, id: ProcessId) -> Str { @names.key_at(Int(id)) }
 
+pub spec fn Script.is_requested(self, id: ProcessId) -> Bool {
+  any step in @steps {
+    step.action is :request(waiter, _, helpers) and (waiter == id or helpers.has(id))
+  }
+}
+
 pub data ScriptError { line_number: Size, message: Text }
 
 type Mistake { message: Text }

@@ -14,6 +14,18 @@ pub data Run { outcomes: List<Outcome>, trace: List<TraceEntry> }
 
 // Returns the outcome of each investigation, once nothing more can be delivered.
 pub fn run(script: Script, conditions: Conditions) -> Run {
+  // Nothing is answered unless some request names each process that's investigated, cut or healed.
+  claim if succeeds {
+    every step in script.steps {
+      match step.action {
+        :investigate(some(initiator)) => script.is_requested(initiator)
+        :cut(one, other) | :heal(one, other) =>
+          script.is_requested(one) and script.is_requested(other)
+        else => true
+      }
+    }
+  }
+
   var simulation = Simulation(script.names.size, conditions)
   for step in script.steps {
     simulation.perform(step) catch refusal {
