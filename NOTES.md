@@ -7,8 +7,6 @@
 - "Probes and replies may be lost or repeated" may or may not cover real requests and grants. Here
   every message can be lost, repeated or overtaken, and its sender repeats it until it's confirmed.
   So a grant that was sent counts as in transit, even while its link is cut.
-- Should `investigate x` be an error if no other line names x? A process exists once it's named, so
-  a typo, or `investigate everyone`, prints "no deadlock" and exits with 0 beside a real deadlock.
 - Should all views be frozen at the `investigate` line? Each is frozen when the first probe comes,
   so while requests or grants overlap an investigation, the seed and the losses can change who is
   named and by how many replies. With no cuts, a `wait` on each side of the line gives one answer.
@@ -25,6 +23,7 @@
 5. Simultaneous investigations never share tallies.
 6. An investigation with an unanswered probe gives no verdict.
 7. Lost and repeated messages never stop a verdict, as long as each link lets something through.
+8. There's never an answer about a process that no request names.
 
 ## Other rules
 - A running process is assumed to grant in the end, even a request that hasn't reached it yet.
@@ -42,6 +41,8 @@
   allowed and changes nothing.
 - Lines end with LF or CR LF. Any other line break between two words is an error, even in a comment.
 - A line that could never run is an error, and then no verdict or trace is printed.
+- Only one error is reported: the first line that can't be read, or else the first that can't run.
+  A name that no request has is of the second kind, so a refused grant above it comes first.
 - An investigation never times out. "No verdict" means that nothing more can get through, and lists
   the processes that owe the initiator a reply. The cut may be further along.
 - The monitor's links can't be cut, but they lose and repeat packets like any other.

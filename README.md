@@ -39,9 +39,17 @@ deadlock, or else with 3 if any gave no verdict, or else with 0. An error exits 
 | `wait` | Time passes until nothing more can be delivered, as it does when the script ends. |
 | `cut a b`, `heal a b` | Every packet that's sent between a and b is lost, until the link heals. |
 
-A process exists once it's named, and `#` begins a comment. Lines take no time, so an investigation
-overlaps the lines after it unless you `wait`. But a blocked process can't request or grant, and a
-helper can't grant a request before it arrives, so such a line waits for as long as it has to.
+`#` begins a comment. Lines take no time, so an investigation overlaps the lines after it unless you
+`wait`. But a blocked process can't request or grant, and a helper can't grant a request before it
+arrives, so such a line waits for as long as it has to.
+
+A process exists if some `request` line names it, earlier or later, as the waiter or as a helper.
+Any other name in an `investigate`, `cut` or `heal` line is an error:
+
+    anytwo: line 3: no request names A
+
+A mistyped helper in a request can't be told from a running process, so it can still hide a
+deadlock. So can a mistyped waiter, which leaves the real one running.
 
 ## How it works
 
@@ -76,6 +84,9 @@ on a verdict are in src/proof/watch.stet, and src/proof/deadlock.stet defines de
   only so many, since a node sends another at most one probe of each of the four kinds, and each
   reply is to one of those. No packet from a node makes another panic or hang.
 
+It's also proved, in src/simulation.stet, that a script gets no answer unless some request names
+each process that it investigates, cuts or heals.
+
 ### Where the proofs stop
 
 - They're about the nodes, and suppose that the network delivers only packets that were sent, each
@@ -97,6 +108,7 @@ on a verdict are in src/proof/watch.stet, and src/proof/deadlock.stet defines de
 - Reading scripts, the printed output, including how many replies short a process is, and the exit
   codes. The command's whole output is compared with the model's on drawn scripts, and test/large.sh
   runs 20,000 processes.
+- Which mistyped name is reported, and that a script without one isn't refused for its names.
 - That an investigation takes memory in proportion to its own packets, however many grants and
   helpers the processes that it reaches have had.
 

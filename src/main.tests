@@ -5,8 +5,10 @@ const harmless_circle: Str = embed "../examples/harmless-circle.txt"
 const grant_in_transit: Str = embed "../examples/grant-in-transit.txt"
 const cut_link: Str = embed "../examples/cut-link.txt"
 
+const one_request = "request a 1 of b\ninvestigate a"
+
 fn with_tool(scene: fn()) {
-  scenarios.run(main, autostart: false, files: [("script", "investigate a")], scene)
+  scenarios.run(main, autostart: false, files: [("script", one_request)], scene)
 }
 
 // The answer has to be the same on a good network and on a bad one.
@@ -164,11 +166,11 @@ test "a network that loses everything gives no verdict" with scenarios {
 test "files, options and mistakes" with scenarios {
   with_tool(() => {
     expect run_command("script")
-      == CommandResult { stdout: "investigation by a (line 1): no deadlock\n" }
-    expect run_command("-", input: "investigate a") == run_command("script")
+      == CommandResult { stdout: "investigation by a (line 2): no deadlock\n" }
+    expect run_command("-", input: one_request) == run_command("script")
     expect run_command("missing")
       == CommandResult { exit_code: 2, stderr: "anytwo: \"missing\": no such file or folder\n" }
-    expect run_command("", input: "investigate a\ngrant b to a")
+    expect run_command("", input: "investigate a\ngrant b to a\nrequest a 1 of b")
       == CommandResult { exit_code: 2, stderr: "anytwo: line 2: a hasn't asked b\n" }
     expect run_command("script --loss 101").exit_code == 2
   })

@@ -44,7 +44,8 @@ fn check_cost(client_count: Size, needed: Size, arrived: Size) {
   before = served
     + ["request hub {needed} of {helpers.join(" ")}\nrequest last 1 of hub\nwait"]
     + grants[..arrived]
-  after = grants[arrived..] + ["grant hub to last\nwait\ninvestigate bystander"]
+  after = grants[arrived..]
+    + ["grant hub to last\nwait\nrequest other 1 of bystander\ninvestigate bystander"]
 
   plain = before + after
   investigated = before + ["investigate last\nwait"] + after

@@ -11,6 +11,16 @@ pub type Action =
   | cut(ProcessId, ProcessId)
   | heal(ProcessId, ProcessId)
 
+// The processes that some request has to name too, or they're taken for typos. A grant is left out,
+// since it's refused unless its own waiter has asked its helper.
+pub fn Action.subjects(self) -> List<ProcessId> {
+  match self {
+    :investigate(some(initiator)) => [initiator]
+    :cut(one, other) | :heal(one, other) => [one, other]
+    :investigate(none) | :request(_, _, _) | :grant(_, _, _) | :wait(_) => []
+  }
+}
+
 pub data Step { line_number: Size, action: Action }
 
 // A process's id is the position of its name.
@@ -22,6 +32,20 @@ pub spec fn Script.is_requested(self, id: ProcessId) -> Bool {
   any step in @steps {
     step.action is :request(waiter, _, helpers) and (waiter == id or helpers.has(id))
   }
+}
+
+// The waiters and helpers of all its requests.
+pub fn Script.requested(self) -> Set<ProcessId> {
+  claim every id: ProcessId { result.has(id) == @is_requested(id) }
+
+  var requested = Set<ProcessId>()
+  for step in @steps {
+    :request(waiter, _, helpers) = step.action else continue
+    requested.add(waiter)
+    requested.add_all(helpers)
+  }
+
+  requested
 }
 
 pub data ScriptError { line_number: Size, message: Text }
@@ -123,8 +147,8 @@ fn parse_ticks(word: Str) -> Ticks {
   fail Mistake { message: "\"{word}\" isn't a number of ticks" }
 }
 
-// A process exists once it's named. Most punctuation is refused, so that "b, c" can't quietly
-// create a running process called "b,".
+// A name gets its id where it first appears. Most punctuation is refused, so that "b, c" can't
+// quietly create a running process called "b,".
 fn identify(name: Str, edit names: Set<Text>) -> ProcessId {
   if names.position(name) is some(known) { return ProcessId(known) }
   if not name.char_list().all(is_name_char) {

@@ -26,8 +26,14 @@ pub fn run(script: Script, conditions: Conditions) -> Run {
     }
   }
 
+  requested = script.requested()
   var simulation = Simulation(script.names.size, conditions)
   for step in script.steps {
+    if step.action.subjects().first_where(id => not requested.has(id)) is some(unknown) {
+      message = "no request names {script.name(unknown)}"
+      fail ScriptError { line_number: step.line_number, message }
+    }
+
     simulation.perform(step) catch refusal {
       fail ScriptError { line_number: step.line_number, message: refusal.explain(script) }
     }

@@ -274,3 +274,10 @@ test "a step waits for what's in transit, and is refused if that isn't enough" {
   expect refusal("request a 1 of b\ngrant c to a") == "2: a hasn't asked c"
   expect refusal("cut a b\nrequest a 1 of b\ngrant b to a") == "3: a's request can't reach b"
 }
+
+test "a grant keeps its own errors, and the first line that's refused is the one reported" {
+  expect refusal("request a 1 of b\ngrant b to c") == "2: c hasn't asked b"
+  expect refusal("request a 1 of b\ngrant c to a\ninvestigate c") == "2: a hasn't asked c"
+  expect refusal("request a 1 of b\ninvestigate c\ngrant c to a") == "2: no request names c"
+  expect refusal("cut a b\nrequest a 1 of b\nheal a B\ngrant b to a") == "3: no request names B"
+}

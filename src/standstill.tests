@@ -21,6 +21,11 @@ pub fn Standstill.new(seed: Int) -> Standstill {
   waits = List.filled(ids.size, Wait {})
   var drawn = Standstill { sent: waits, arrived: waits }
   for id in 1..ids.size { drawn.lines.push("heal {names[0]} {names[id]}") }  // Names them in order.
+
+  // Some request has to name each of them. This one is over before the drawn ones begin.
+  last = names[ids.size - 1]
+  drawn.lines.push("request {last} 1 of {ids.reversed().map(id => names[id]).join(" ")}")
+  drawn.lines.append(["grant {names[0]} to {last}", "wait"])
   for id in ids {
     for waiter in 0..id {
       if drawn.sent[waiter].helpers.has(id) and rng.chance(0.4) {
