@@ -1,4 +1,5 @@
 import server/scenarios { CommandResult, run_command }
+import ./holdups
 import ./standstill { Standstill }
 
 const harmless_circle: Str = embed "../examples/harmless-circle.txt"
@@ -229,6 +230,30 @@ test "drawn scripts that end with links cut print just what the model says" with
 
 test "and so they do from any seed" (seed: u32) with scenarios {
   with_tool(() => { _ = check_standstill(seed, "--loss 20 --repeat 20") })
+}
+
+// Returns how many links each "no verdict" listed.
+fn check_holdups(seed: Int, loss: Percent, repeat: Percent) -> List<Int> {
+  lines = holdups.draw_lines(seed)
+  options = "--trace --seed {seed} --loss {loss} --repeat {repeat}"
+  result = run_command(options, input: lines.join("\n"))
+  expect result.stderr == ""
+  link_counts = holdups.check_output(lines, result.stdout)
+  expect loss == 100 or not link_counts.has(0)
+  link_counts
+}
+
+test "whenever links are cut or healed, just those in a verdict's way are listed" with scenarios {
+  (loss, repeat) = each((0, 0), (40, 40), (100, 0))
+  with_tool(() => {
+    var link_counts = Set<Int>()
+    for seed in 0..200 { link_counts.extend(check_holdups(seed, loss, repeat)) }
+    expect link_counts.has_all(Set.of([1, 2, 3]))
+  })
+}
+
+test "and just those, from any seed" (seed: u32, loss: Percent, repeat: Percent) with scenarios {
+  with_tool(() => { _ = check_holdups(seed, loss, repeat) })
 }
 
 test "the longest waits don't overflow the clock" with scenarios {

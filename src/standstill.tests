@@ -1,10 +1,8 @@
 // A drawn script that comes to a standstill, often with links still cut, and what the command
 // should print for it. This uses nothing of the program's.
 import random { Rng }
+import ./holdups { names }
 import ./model { Wait }
-
-// These are out of alphabetical order, since processes are listed as they're first named.
-const names: List<Text> = ["web", "auth", "queue", "db", "cache"]
 
 pub type Standstill {
   pub readonly lines: List<Text> = [],
@@ -68,20 +66,20 @@ fn Standstill.cut(edit self, one: Int, other: Int) {
   @lines.push("cut {names[one]} {names[other]}")
 }
 
-// Who owes a reply depends on the order of the packets, so that's read from the trace.
+// Who owes a reply, and which cuts were met, depend on the order of the packets. So those are read
+// from the trace.
 pub fn Standstill.expected_output(self, trace_text: Str) -> Text {
-  packets = Set.of(trace_text.lines().map(line => copy line[6..]))
   first_line = @lines.size - @sent.size
   var output = ""
   for id in 0..@sent.size {
     output.add("investigation by {names[id]} (line {first_line + id}): ")
-    output.add(@conclusion(id, packets))
+    output.add(@conclusion(id, trace_text))
   }
 
-  output + "investigation of everyone (line {@lines.size}): {@conclusion(none, packets)}"
+  output + "investigation of everyone (line {@lines.size}): {@conclusion(none, trace_text)}"
 }
 
-fn Standstill.conclusion(self, initiator: Int?, packets: Set<Text>) -> Text {
+fn Standstill.conclusion(self, initiator: Int?, trace_text: Str) -> Text {
   everyone = List.filled_by(@sent.size, id => Int(id))
   reached = if initiator is some(id) { model.reached(@arrived, id) } else { Set.of(everyone) }
   stuck = model.deadlocked(@sent).filter((id, _) => reached.has(id))
@@ -92,13 +90,17 @@ fn Standstill.conclusion(self, initiator: Int?, packets: Set<Text>) -> Text {
     or (initiator is some(first) and stuck.any((id, _) => @cuts.has((id, first))))
   if is_stalled {
     name = if initiator is some(id) { copy names[id] } else { "(monitor)" }
+    packets = Set.of(trace_text.lines().map(line => copy line[6..]))
     owing = everyone.filter(id => owes_reply(names[id], name, packets))
     expect not owing.is_empty()
     if initiator is some(first) {
       expect everyone.all(helper => owing.has(helper) or not @is_cut_off(first, helper))
     }
 
+    links = holdups.expected_lines(@lines, trace_text, "[{name} #1]")
+    expect not links.is_empty()
     return "no verdict, as probes to {owing.map(id => names[id]).join(", ")} are unanswered\n"
+      + links
   }
 
   if stuck.is_empty() { return "no deadlock\n" }

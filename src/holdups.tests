@@ -1,0 +1,90 @@
+// Which links hold up an investigation, worked out from a script and its printed trace. This uses
+// nothing of the program's.
+import random { Rng }
+
+// A drawn script first names its processes in this order, which on purpose isn't alphabetical.
+pub const names: List<Text> = ["web", "auth", "queue", "db", "cache"]
+
+// The lines that belong under "no verdict". The label is as in the trace, such as "[web #2]".
+pub fn expected_lines(lines: [Text], trace_text: Str, label: Str) -> Text {
+  packets = Set.of(trace_text.lines().map(line => copy line[6..]))
+  missing = packets.filter(packet => {
+    packet.ends_with("{label} (lost)")
+      and not packet.contains("receipt for")
+      and not packets.has(packet.trim_suffix(" (lost)"))
+  })
+
+  var text = ""
+  for at, one in names {
+    for other in names[at + 1..] {
+      is_crossed = missing.any(packet => {
+        packet.starts_with("{one} -> {other}:") or packet.starts_with("{other} -> {one}:")
+      })
+
+      if is_crossed and ends_cut(lines, one, other) {
+        text.add("  the link between {one} and {other} is cut\n")
+      }
+    }
+  }
+
+  text
+}
+
+fn ends_cut(lines: [Text], one: Str, other: Str) -> Bool {
+  last = lines.last_where(line => {
+    words = line.words().list()
+    words[0] is "cut" | "heal" and words[1..].has(one) and words[1..].has(other)
+  })
+
+  last is some(line) and line.starts_with("cut")
+}
+
+// A drawn script that cuts and heals links while its requests and investigations are under way.
+pub fn draw_lines(seed: Int) -> List<Text> {
+  var rng = random.new(seed), lines = List<Text>()
+  for waiter in names[1..] {
+    if rng.chance(0.2) { continue }
+    helper_count = rng.between(1, 3)
+    lines.push(draw_request(waiter, rng.sample(names, helper_count), edit rng))
+  }
+
+  for _ in 0..rng.below(24) {
+    pair = rng.sample(names, 2)
+    lines.push(match rng.below(12) {
+      0..=2 => "cut {pair[0]} {pair[1]}"
+      3 | 4 => "heal {pair[0]} {pair[1]}"
+      5 | 6 => "investigate {pair[0]}"
+      7 => "investigate"
+      8 => "wait"
+      else => "wait {rng.below(30)}"
+    })
+  }
+
+  rng.shuffle(edit lines)
+  [draw_request(names[0], names[1..], edit rng)] + lines
+}
+
+fn draw_request(waiter: Str, helpers: [Text], edit rng: Rng) -> Text {
+  "request {waiter} {rng.between(1, helpers.size)} of {helpers.join(" ")}"
+}
+
+// Takes what a drawn script printed with --trace. Returns how many links each "no verdict" listed.
+pub fn check_output(lines: [Text], output: Str) -> List<Int> {
+  sections = output.split_text("investigation ").list()
+  var started = Map<Text, Int>(), link_counts = List<Int>()
+  for section in sections[1..] {
+    initiator = if section.starts_with("by ") { section.words().list()[1] } else { "(monitor)" }
+    started.increment(initiator)
+    label = "[{initiator} #{started[initiator]}]"
+    expected = expected_lines(lines, sections[0], label)
+    (title, some(listed)) = section.cut('\n') else panic("a line has no end")
+    if title.contains("no verdict") {
+      expect listed == expected
+      link_counts.push(listed.lines().size)
+    } else {
+      expect expected == "" and not listed.contains("link")
+    }
+  }
+
+  link_counts
+}
