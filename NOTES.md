@@ -24,6 +24,8 @@
 6. An investigation with an unanswered probe gives no verdict.
 7. Lost and repeated messages never stop a verdict, as long as each link lets something through.
 8. There's never an answer about a process that no request names.
+9. Unless every packet is lost, each "no verdict" names at least one cut link. It names only links
+   that hold up that very investigation.
 
 ## Other rules
 - A running process is assumed to grant in the end, even a request that hasn't reached it yet.
@@ -44,7 +46,9 @@
 - Only one error is reported: the first line that can't be read, or else the first that can't run.
   A name that no request has is of the second kind, so a refused grant above it comes first.
 - An investigation never times out. "No verdict" means that nothing more can get through, and lists
-  the processes that owe the initiator a reply. The cut may be further along.
+  the processes that owe the initiator a reply. The cut links under it may be further along.
+- With `--loss 100`, a link that ends up cut is listed even if the probe was lost before the cut.
 - The monitor's links can't be cut, but they lose and repeat packets like any other.
 - Names are case-sensitive, and are made of letters, digits, `_`, `-` and `.`.
 - Investigations are printed in script order, and processes in the order that they're first named.
+  Cut links go by that order too: within a line, and then by their first and second process.

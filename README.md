@@ -26,6 +26,16 @@ With no file, it reads standard input. `--loss` and `--repeat` are percentages o
 picks another run, and `--trace` prints every packet. It exits with 1 if any investigation found a
 deadlock, or else with 3 if any gave no verdict, or else with 0. An error exits with 2.
 
+If an investigation gives no verdict, the command lists the links to heal:
+
+    $ tmp/anytwo examples/cut-link.txt
+    investigation by a (line 6): no verdict, as probes to b are unanswered
+      the link between b and c is cut
+
+A link is listed if it's still cut when the run ends, and one of that investigation's probes or
+replies, counting reports, was sent over it and never arrived. Healing it may let the investigation
+go on to meet another cut. Only with `--loss 100` can there be none to list.
+
 ## Scripts
 
 | Line | Meaning |
@@ -103,8 +113,8 @@ each process that it investigates, cuts or heals.
 - The simulator: its network, timers, cuts and monitor, and how it plays a script on the nodes.
   Random histories are compared with a plain model after every step. They cut several links at once,
   send grants over them, and often end with links still cut.
-- Who is listed as owing a reply when there's no verdict. That's compared with the packets that the
-  network carried.
+- Who is listed as owing a reply when there's no verdict, and which cut links are listed. Those are
+  compared with the packets that the network carried.
 - Reading scripts, the printed output, including how many replies short a process is, and the exit
   codes. The command's whole output is compared with the model's on drawn scripts, and test/large.sh
   runs 20,000 processes.

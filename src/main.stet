@@ -32,7 +32,7 @@ table Status  | exit_code: u8 {
 fn status_of(outcomes: [Outcome]) -> Status {
   if outcomes.any(outcome => outcome.conclusion is :verdict(named) and not named.is_empty()) {
     :deadlock
-  } else if outcomes.any(outcome => outcome.conclusion is :no_verdict(_)) {
+  } else if outcomes.any(outcome => outcome.conclusion is :no_verdict(_, _)) {
     :no_verdict
   } else {
     :no_deadlock

@@ -31,9 +31,9 @@ fn is_earlier(one: Scheduled, other: Scheduled) -> Bool {
 }
 
 // A link carries packets both ways.
-type Link { low: ProcessId, high: ProcessId }
+pub type Link { pub readonly low: ProcessId, pub readonly high: ProcessId }
 
-fn Link.new(one: ProcessId, other: ProcessId) -> Link {
+pub fn Link.new(one: ProcessId, other: ProcessId) -> Link {
   Link { low: min(one, other), high: max(one, other) }
 }
 
@@ -81,6 +81,8 @@ pub fn Network.heal(edit self, one: ProcessId, other: ProcessId) {
   stopped = @cuts.swap_remove(Link(one, other)) else return
   for each in stopped { @schedule(max(@now, each.departure), :timer(each.message)) }
 }
+
+pub fn Network.is_cut(self, link: Link) -> Bool { @cuts.has(link) }
 
 // Moves the clock to the next event and returns it. If the deadline comes first, the clock stops
 // there.

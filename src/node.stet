@@ -6,6 +6,7 @@
 import ./participant { Participant, Signal, Verdict }
 import ./process { Process }
 import ./request { ProcessId, RequestNumber }
+import ./tally { Probe }
 
 pub data InvestigationId { initiator: ProcessId, number: Size }
 
@@ -152,6 +153,11 @@ pub fn Node.verdict(self, investigation: InvestigationId) -> Verdict? {
 // The processes that owe this node a reply in an investigation that it has joined.
 pub fn Node.unheard_from(self, investigation: InvestigationId) -> Set<ProcessId> {
   Set.of(@investigations[investigation].unanswered.map(probe => probe.to))
+}
+
+// Whether this node has had the probe, and is holding back its reply.
+pub fn Node.is_holding(self, investigation: InvestigationId, probe: Probe) -> Bool {
+  @investigations.get(investigation) is some(part) and part.held == probe
 }
 
 fn Node.handle(edit self, message: Message) -> List<Packet> {

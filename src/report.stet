@@ -20,8 +20,14 @@ pub fn describe(outcome: Outcome, script: Script) -> Text {
 
       text
     }
-    :no_verdict(unheard_from) => {
-      "{title}: no verdict, as probes to {list_names(unheard_from, script)} are unanswered\n"
+    :no_verdict(unheard_from, cuts) => {
+      owing = list_names(unheard_from, script)
+      var text = "{title}: no verdict, as probes to {owing} are unanswered\n"
+      for link in cuts.keys().sorted_by(each => (each.low, each.high)) {
+        text.add("  the link between {script.name(link.low)} and {script.name(link.high)} is cut\n")
+      }
+
+      text
     }
   }
 }

@@ -1,11 +1,11 @@
 // Plays a script on a node for each process, joined by the simulated network.
-import ./network { Conditions, Network, Ticks, Time, TraceEntry }
+import ./network { Conditions, Link, Network, Ticks, Time, TraceEntry }
 import ./node { InvestigationId, Node, Packet }
 import ./participant { Verdict }
 import ./request { ProcessId, RequestNumber }
 import ./script { Script, ScriptError, Step }
 
-pub type Conclusion = verdict(Verdict) | no_verdict(unheard_from: Set<ProcessId>)
+pub type Conclusion = verdict(Verdict) | no_verdict(unheard_from: Set<ProcessId>, cuts: Set<Link>)
 
 // The initiator is none if the investigation covers every process.
 pub data Outcome { line_number: Size, initiator: ProcessId?, conclusion: Conclusion }
@@ -149,13 +149,35 @@ fn Simulation.send(edit self, packets: [Packet], delay: Ticks = 0) {
   for packet in packets { @network.send(packet, delay) }
 }
 
-// An outcome holds only what its initiator has learned from messages.
+// The cut links that hold up each investigation, once nothing more can be delivered. If a probe is
+// unanswered and its recipient isn't holding the reply, then it or its reply has never arrived.
+// The messages that a cut has stopped won't do here, since some of those lack only a receipt.
+fn Simulation.holdups(self) -> Map<InvestigationId, Set<Link>> {
+  var holdups = Map<InvestigationId, Set<Link>>()
+  for node in @nodes {
+    for investigation, part in node.investigations {
+      for probe in part.unanswered {
+        link = Link(probe.from, probe.to)
+        if @network.is_cut(link) and not @node(probe.to).is_holding(investigation, probe) {
+          holdups.get_or_insert(investigation, Set()).add(link)
+        }
+      }
+    }
+  }
+
+  holdups
+}
+
+// Apart from the cuts, which no node can see, an outcome holds only what its initiator has learned
+// from messages.
 fn Simulation.outcomes(self) -> List<Outcome> {
+  holdups = @holdups()
   @line_numbers.map((investigation, line_number) => {
     initiator = @node(investigation.initiator)
     conclusion: Conclusion = match initiator.verdict(investigation) {
       some(verdict) => :verdict(verdict.filter((id, _) => id != @monitor))
-      none => :no_verdict(initiator.unheard_from(investigation))
+      none =>
+        :no_verdict(initiator.unheard_from(investigation), holdups.get(investigation) else Set())
     }
 
     is_monitor = initiator.id == @monitor

@@ -157,11 +157,14 @@ fn Trial.settle(edit self) {
     arrived = arrived or entry.fate is :delivered
   }
 
-  var unanswered = Map<InvestigationId, Set<Probe>>(), is_held_up = Set<InvestigationId>()
+  var unanswered = Map<InvestigationId, Set<Probe>>(), holdups = Map<InvestigationId, Set<Link>>()
   for message, arrived in has_arrived {
     expect arrived or @is_cut(Int(message.from), Int(message.to))
     :signal(investigation, signal) = message.body else continue
-    if not arrived { is_held_up.add(investigation) }
+    if not arrived {
+      holdups.get_or_insert(investigation, Set()).add(Link(message.from, message.to))
+    }
+
     edit probes = unanswered.get_or_insert(investigation, Set())
     match signal {
       :probe(probe) => { probes.add(probe) }
@@ -175,8 +178,8 @@ fn Trial.settle(edit self) {
     owing = probes.filter(probe => probe.from == investigation.initiator).map(probe => probe.to)
     expect match outcome.conclusion {
       :verdict(_) => probes.is_empty()
-      :no_verdict(listed) =>
-        is_held_up.has(investigation) and not owing.is_empty() and listed == Set.of(owing)
+      :no_verdict(listed, cuts) =>
+        holdups.get(investigation) == cuts and not owing.is_empty() and listed == Set.of(owing)
     }
   }
 }
@@ -206,7 +209,7 @@ fn play_history(process_count: Size, step_count: Int, conditions: Conditions) ->
 
   stuck = model.deadlocked(trial.waits)
   endings.add(if stuck.is_empty() { :no_deadlock } else { :deadlock })
-  if trial.simulation.outcomes().any(outcome => outcome.conclusion is :no_verdict(_)) {
+  if trial.simulation.outcomes().any(outcome => outcome.conclusion is :no_verdict(_, _)) {
     endings.add(:stalled)
   }
 

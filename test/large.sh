@@ -33,6 +33,19 @@ ring 100 0
 seq 0 99 | sed 's/^/investigate p/' >> script
 check 1 10000
 
+# 20,000 investigations, each held up by a cut of its own, and one of everyone that meets them all.
+awk 'BEGIN {
+  for (i = 0; i < 20000; i++)
+    printf "request p%d 1 of q%d\ncut p%d q%d\ninvestigate p%d\n", i, i, i, i, i
+  print "investigate"
+}' > script
+check 3 0
+links=$(grep -c ' is cut$' out)
+if [ "$links" != 40000 ]; then
+  echo "expected 40000 cut links, but got $links"
+  exit 1
+fi
+
 # One process asks 20,000 helpers, which all wait for it.
 awk 'BEGIN {
   for (i = 0; i < 20000; i++) printf "request p%d 1 of hub\n", i
