@@ -93,6 +93,9 @@ on a verdict are in src/proof/watch.stet, and src/proof/deadlock.stet defines de
   messages has arrived once, and a node says to resend every message until it has arrived. There are
   only so many, since a node sends another at most one probe of each of the four kinds, and each
   reply is to one of those. No packet from a node makes another panic or hang.
+- **A missing verdict can be traced.** Until there's a verdict, some node has an unanswered probe
+  whose recipient isn't holding back the reply. Any such probe has never arrived, or its reply
+  hasn't. Finding those probes and listing their cut links is only tested.
 
 It's also proved, in src/simulation.stet, that a script gets no answer unless some request names
 each process that it investigates, cuts or heals.

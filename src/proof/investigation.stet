@@ -111,6 +111,9 @@ pub fn Investigation.verdict(self) -> Verdict? {
   // There's a verdict as soon as each signal has got through once.
   claim if every signal in @world.sent { @delivered.has(signal) } { result is not none }
 
+  // Until then, some unanswered probe isn't being held by its recipient.
+  claim if @world.holds_every_probe() { result is not none }
+
   // There's no verdict while any process has an unanswered probe.
   claim if result is not none {
     every id, part in @world.parts { part.unanswered.is_empty() }
@@ -154,7 +157,8 @@ pub fn Investigation.verdict(self) -> Verdict? {
     @world.has_spread() and every id, _ in named { @world.is_reached(id) }
   }
 
-  proof verdict_is_due(@world, @depths, @delivered)
+  proof probes_are_accounted_for(self)
+  proof verdict_is_due(@world, @depths)
   verdict = try @world.parts[@world.initiator].verdict()
   proof all_is_seen(@world, @depths)
   prove every id, finding in verdict { is_right(@world.views, verdict.keys(), id, finding) } by {

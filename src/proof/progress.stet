@@ -105,16 +105,31 @@ proof fn deliveries_are_kept(
   prove if signal is :reply(probe) { before.sent.has(:probe(probe)) }
 }
 
+pub proof fn probes_are_accounted_for(investigation: Investigation) {
+  spec world = investigation.world
+  spec delivered = investigation.delivered
+  claim are_accounted_for(world, delivered)
+  claim if every signal in world.sent { delivered.has(signal) } { world.holds_every_probe() }
+
+  prove every _, part in world.parts {
+    every probe in part.unanswered {
+      world.is_unanswered(probe) and is_accounted_for(world, delivered, probe)
+    }
+  } by {
+    prove world.sent.has(:probe(probe)) and world.is_unanswered(probe)
+    prove not delivered.has(:reply(probe))
+    prove if delivered.has(:probe(probe)) { world.has_seen(probe) }
+  }
+}
+
 // A busy participant's probe would be held by a deeper one, which is busy too, and so on for ever.
 proof fn is_idle_at_last(
   world: World,
   depths: SpecMap<ProcessId, Depth>,
-  delivered: Set<Signal>,
   id: ProcessId,
   deepest: Int,
 ) {
-  require replies_hold(world, depths), progress_holds(world), deliveries_hold(world, delivered)
-  require every signal in world.sent { delivered.has(signal) }
+  require replies_hold(world, depths), progress_holds(world), world.holds_every_probe()
   require every other, part in world.parts {
     part.is_initiator() == (other == world.initiator) and depth_of(depths, other) <= deepest
   }
@@ -124,24 +139,44 @@ proof fn is_idle_at_last(
   decreases deepest - depth_of(depths, id)
 
   if world.parts[id].unanswered.keys().first() is some(probe) {
-    prove world.sent.has(:probe(probe))
-    prove world.has_seen(probe)
-    prove not world.sent.has(:reply(probe))
     prove world.parts[probe.to].held == probe
-    is_idle_at_last(world, depths, delivered, probe.to, deepest)
+    is_idle_at_last(world, depths, probe.to, deepest)
   }
 }
 
-proof fn verdict_is_due(world: World, depths: SpecMap<ProcessId, Depth>, delivered: Set<Signal>) {
+proof fn verdict_is_due(world: World, depths: SpecMap<ProcessId, Depth>) {
   require replies_hold(world, depths), tallies_hold(world), progress_holds(world)
-  require deliveries_hold(world, delivered), world.parts.has(world.initiator)
-  claim if every signal in world.sent { delivered.has(signal) } {
-    world.parts[world.initiator].unanswered.is_empty()
-  }
+  require world.parts.has(world.initiator)
+  claim if world.holds_every_probe() { world.parts[world.initiator].unanswered.is_empty() }
 
-  if every signal in world.sent { delivered.has(signal) } {
+  if world.holds_every_probe() {
     deepest = world.parts.keys().sum(id => depth_of(depths, id))
-    is_idle_at_last(world, depths, delivered, world.initiator, deepest)
+    is_idle_at_last(world, depths, world.initiator, deepest)
+  }
+}
+
+// Each unanswered probe is being held, or else it or its reply is in transit.
+pub spec fn are_accounted_for(world: World, delivered: Set<Signal>) -> Bool {
+  every id, part in world.parts {
+    every probe in part.unanswered {
+      probe.from == id and is_accounted_for(world, delivered, probe)
+    }
+  }
+}
+
+pub spec fn is_accounted_for(world: World, delivered: Set<Signal>, probe: Probe) -> Bool {
+  world.is_held(probe)
+    or (world.sent.has(:probe(probe)) and not delivered.has(:probe(probe)))
+    or (world.sent.has(:reply(probe)) and not delivered.has(:reply(probe)))
+}
+
+pub spec fn World.is_held(self, probe: Probe) -> Bool {
+  @parts.has(probe.to) and @parts[probe.to].held == probe
+}
+
+pub spec fn World.holds_every_probe(self) -> Bool {
+  every _, part in @parts {
+    every probe in part.unanswered { @is_held(probe) }
   }
 }
 

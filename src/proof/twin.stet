@@ -192,3 +192,31 @@ proof fn missing_signal_is_resent(
   claim (every signal in sent { delivered.has(signal) })
     or any message: Message { is_missing(state, id, message) }
 }
+
+proof fn some_probe_is_stranded(
+  state: State,
+  id: InvestigationId,
+  world: World,
+  delivered: Set<Signal>,
+) {
+  require has_same_parts(state, id, world), are_accounted_for(world, delivered)
+  claim world.holds_every_probe() or any probe: Probe { is_stranded(state, id, probe) }
+
+  prove every each, part in world.parts {
+    every probe in part.unanswered { world.is_held(probe) or is_stranded(state, id, probe) }
+  } by {
+    prove probe.from == each and state.nodes.has(each)
+    prove state.nodes[each].investigations.has(id)
+  }
+}
+
+proof fn signal_is_undelivered(
+  state: State,
+  id: InvestigationId,
+  sent: Set<Signal>,
+  delivered: Set<Signal>,
+  signal: Signal,
+) {
+  require messages_hold(state), has_same_deliveries(state, id, sent, delivered)
+  claim if sent.has(signal) and not delivered.has(signal) { is_undelivered(state, id, signal) }
+}

@@ -8,14 +8,15 @@
 import ../node { InvestigationId, Message }
 import ../participant { Signal, Verdict }
 import ../request { ProcessId }
+import ../tally { Probe }
 import ./cluster {
   Cluster, Move, State, cause_of, is_about, is_faithful_step, is_step, messages_hold, part_of,
   receipts_hold, records_hold, views_are_current,
 }
 import ./deadlock { Views, awaits, is_deadlock, is_granted, is_way_out, owed_by, pending }
 import ./investigation {
-  Investigation, World, has_taken_effect, is_just_started, is_right, is_same_errand,
-  is_unreached_update, reaches,
+  Investigation, World, are_accounted_for, has_taken_effect, is_accounted_for, is_just_started,
+  is_right, is_same_errand, is_unreached_update, reaches,
 }
 import ./moves { are_unmoved, is_move, is_unmoved }
 
@@ -93,6 +94,9 @@ pub fn Watch.verdict(self) -> Verdict? {
   // still being resent.
   claim result is not none or any message: Message { is_missing(@cluster.state, @id, message) }
 
+  // Until then, there's also a stranded probe for the command to find.
+  claim result is not none or any probe: Probe { is_stranded(@cluster.state, @id, probe) }
+
   // There's no verdict while any node has an unanswered probe.
   claim if result is not none {
     every _, node in @cluster.state.nodes {
@@ -137,7 +141,10 @@ pub fn Watch.verdict(self) -> Verdict? {
   }
 
   proof missing_signal_is_resent(@cluster.state, @id, @twin.world.sent, @twin.delivered)
-  verdict = try @twin.verdict()
+  answer = @twin.verdict()
+  proof investigation.probes_are_accounted_for(@twin)
+  proof some_probe_is_stranded(@cluster.state, @id, @twin.world, @twin.delivered)
+  verdict = try answer
   proof verdict_is_true(@cluster.state.views, @twin.world, verdict)
   prove every id: ProcessId { @has_reached(id) == @twin.world.is_reached(id) }
   prove every group: List<ProcessId> {
@@ -168,6 +175,37 @@ spec fn is_missing(state: State, id: InvestigationId, message: Message) -> Bool 
     and not state.sent.has(:receipt(message))
     and state.nodes.get(message.from) is some(sender)
     and sender.should_resend(message)
+}
+
+// The command looks for cuts where a probe is stranded: it's unanswered, and not because its
+// recipient is holding back the reply.
+spec fn is_stranded(state: State, id: InvestigationId, probe: Probe) -> Bool {
+  state.nodes.get(probe.from) is some(sender)
+    and sender.investigations.get(id) is some(part)
+    and part.unanswered.has(probe)
+    and not (state.nodes.get(probe.to) is some(recipient) and recipient.is_holding(id, probe))
+}
+
+spec fn is_undelivered(state: State, id: InvestigationId, signal: Signal) -> Bool {
+  any message: Message {
+    is_missing(state, id, message) and signal_of(message, id) == signal
+  }
+}
+
+// A stranded probe has never arrived, or else its reply hasn't, and that's still being resent.
+pub proof fn stranded_is_undelivered(watch: Watch, probe: Probe) {
+  require is_stranded(watch.cluster.state, watch.id, probe)
+  claim is_undelivered(watch.cluster.state, watch.id, :probe(probe))
+    or is_undelivered(watch.cluster.state, watch.id, :reply(probe))
+
+  spec state = watch.cluster.state
+  spec world = watch.twin.world
+  investigation.probes_are_accounted_for(watch.twin)
+  prove world.parts[probe.from].unanswered.has(probe)
+  prove not world.is_held(probe)
+  prove is_accounted_for(world, watch.twin.delivered, probe)
+  signal_is_undelivered(state, watch.id, world.sent, watch.twin.delivered, :probe(probe))
+  signal_is_undelivered(state, watch.id, world.sent, watch.twin.delivered, :reply(probe))
 }
 
 // However often packets are lost or repeated, one process sends another at most one probe of each
