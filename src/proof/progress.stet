@@ -117,7 +117,8 @@ pub proof fn probes_are_accounted_for(investigation: Investigation) {
     }
   } by {
     prove world.sent.has(:probe(probe)) and world.is_unanswered(probe)
-    prove not delivered.has(:reply(probe))
+
+    // A probe that was delivered has been seen, so its reply is either held or sent.
     prove if delivered.has(:probe(probe)) { world.has_seen(probe) }
   }
 }
@@ -139,7 +140,6 @@ proof fn is_idle_at_last(
   decreases deepest - depth_of(depths, id)
 
   if world.parts[id].unanswered.keys().first() is some(probe) {
-    prove world.parts[probe.to].held == probe
     is_idle_at_last(world, depths, probe.to, deepest)
   }
 }

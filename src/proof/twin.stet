@@ -206,7 +206,6 @@ proof fn some_probe_is_stranded(
     every probe in part.unanswered { world.is_held(probe) or is_stranded(state, id, probe) }
   } by {
     prove probe.from == each and state.nodes.has(each)
-    prove state.nodes[each].investigations.has(id)
   }
 }
 
