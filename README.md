@@ -61,12 +61,23 @@ Any other name in an `investigate`, `cut` or `heal` line is an error:
 A mistyped helper in a request can't be told from a running process, so it can still hide a
 deadlock. So can a mistyped waiter, which leaves the real one running.
 
+Names are case-sensitive, and are made of letters, digits, `_`, `-` and `.`. A name with a combining
+mark, as in many Hindi and Thai words, is refused, since two spellings that look alike would pass
+for two processes.
+
 ## How it works
 
 The method is Bracha and Toueg's. A node freezes a view of its request, and of the grants that it
 has sent, when an investigation first reaches it. Blocked nodes *notify* their helpers. A helper
 sends a *pretend grant* if it has really granted, or once it could proceed itself. When every probe
 is answered, the initiator *polls* the same nodes, and those that are still short *report* to it.
+A report goes straight to the initiator, so a cut between those two holds up the verdict even if
+neither has asked the other.
+
+Nodes keep finished investigations until the run ends, so that a late repeat of a probe can't start
+one again. Each investigation costs about 1 KB for each process that it reached, or more if that has
+many helpers. So 400 investigations of 800 processes take about 350 MB if each process has one
+helper, and 500 MB if it has three.
 
 The rules that a node follows are in src/node.stet, which builds on process.stet (real grants),
 tally.stet (pretend grants) and participant.stet (replies to probes). None of those knows that the
