@@ -5,9 +5,14 @@ import random { Rng }
 // A drawn script first names its processes in this order, which on purpose isn't alphabetical.
 pub const names: List<Text> = ["web", "auth", "queue", "db", "cache"]
 
+// Each line of a trace without its time, which may have any number of digits.
+pub fn packets_in(trace_text: Str) -> Set<Text> {
+  Set.of(trace_text.lines().filter_map(line => line.trim_start().cut(' ').1.map(rest => copy rest)))
+}
+
 // The lines that belong under "no verdict". The label is as in the trace, such as "[web #2]".
 pub fn expected_lines(lines: [Text], trace_text: Str, label: Str) -> Text {
-  packets = Set.of(trace_text.lines().map(line => copy line[6..]))
+  packets = packets_in(trace_text)
   missing = packets.filter(packet => {
     packet.ends_with("{label} (lost)")
       and not packet.contains("receipt for")

@@ -90,7 +90,7 @@ fn Standstill.conclusion(self, initiator: Int?, trace_text: Str) -> Text {
     or (initiator is some(first) and stuck.any((id, _) => @cuts.has((id, first))))
   if is_stalled {
     name = if initiator is some(id) { copy names[id] } else { "(monitor)" }
-    packets = Set.of(trace_text.lines().map(line => copy line[6..]))
+    packets = holdups.packets_in(trace_text)
     owing = everyone.filter(id => owes_reply(names[id], name, packets))
     expect not owing.is_empty()
     if initiator is some(first) {
