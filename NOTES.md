@@ -1,8 +1,8 @@
 # Notes
 
 ## Open questions
-- Which error comes first, if a script has both a mistyped name and a grant that's refused? Today
-  it's the one on the earlier line.
+- A grant for an abandoned request "is allowed". Is it, even if a cut has kept that request from
+  ever reaching the helper? Today that's an error, as it is for any other request.
 
 ## Rules that must always hold
 1. A process that could gather enough grants is never declared deadlocked, even in a circle of waits.
@@ -16,6 +16,13 @@
 8. There's never an answer about a process that no request names.
 9. Unless every packet is lost, each "no verdict" names at least one cut link. It names only links
    that hold up that very investigation.
+10. Aborting the victims leaves none of the named processes deadlocked, and no victim could have
+    been spared. A process outside every core is never a victim.
+11. Whatever was aborted earlier, each named process is really deadlocked when its verdict is given,
+    and stays so until the next abort. So nobody is aborted while an investigation has no verdict.
+12. A `from` line lists exactly the replies that are counted above it.
+13. An explanation comes from that investigation's reports alone, and takes no extra packets.
+14. A grant for an abandoned request counts for nothing. Those that an aborted process sent still do.
 
 ## Other rules
 - A deadlocked process gets both numbers: how many replies short it is, and how many can never come.
@@ -39,7 +46,14 @@
 - Lines end with LF or CR LF. Any other line break between two words is an error, even in a comment.
 - A line that could never run is an error, and then no verdict or trace is printed.
 - Only one error is reported: the first line that can't be read, or else the first that can't run.
-  A name that no request has is of the second kind, so a refused grant above it comes first.
+  A name that no request has is of the second kind, so a refused grant above it comes first. Within
+  a line, the name is checked before any waiting.
+- A way out is for the deadlock that the verdict describes. A request that's made after the
+  `investigate` line may call for more victims. No line overlaps a `resolve`, so its own are enough.
+- An abort sends no packet, and the abandoned request is still resent until it's confirmed.
+- Once an aborted process asks a helper again, that helper's `grant` lines answer the new request.
+- An `abort` or a `resolve` can't wait for a `heal` that's further down the script. If a `resolve`
+  can't finish, the error gives its own line, unless an earlier investigation can't either.
 - An investigation never times out. "No verdict" means that nothing more can get through, and lists
   the processes that owe the initiator a reply. The cut links under it may be further along.
 - With `--loss 100`, a link that ends up cut is listed even if the probe was lost before the cut.
