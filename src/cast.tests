@@ -1,4 +1,6 @@
 // The processes that the unit tests use.
+import ./model { Stuck }
+import ./participant { Verdict }
 import ./process { View }
 import ./request { ProcessId, Request }
 
@@ -10,4 +12,11 @@ pub const d = ProcessId(3)
 // The view of a process that's blocked on its first request.
 pub fn waiting(needed: Size, helpers: [ProcessId]) -> View {
   View { request: Request(1, needed, Set.of(helpers)) }
+}
+
+// A verdict in the model's terms.
+pub fn as_stuck(verdict: Verdict) -> Map<Int, Stuck> {
+  Map.of_pairs(verdict.map((id, found) => {
+    (Int(id), Stuck { short: found.shortfall(), lost: found.lost.map(each => Int(each)).sorted() })
+  }))
 }

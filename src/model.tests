@@ -2,7 +2,7 @@
 
 // Processes are positions in a list of these. `granted` has the helpers that have sent a grant.
 pub data Wait { needed: Int = 0, helpers: List<Int> = [], granted: List<Int> = [] }
-pub data Stuck { short: Int, lost: Int }
+pub data Stuck { short: Int, lost: List<Int> }  // The lost helpers are in order.
 
 // Lets everyone who can proceed grant everything, until nothing changes.
 pub fn deadlocked(waits: [Wait]) -> Map<Int, Stuck> {
@@ -16,8 +16,8 @@ pub fn deadlocked(waits: [Wait]) -> Map<Int, Stuck> {
   var stuck = Map<Int, Stuck>()
   for id, wait in waits {
     if can_proceed[id] { continue }
-    grants = obtainable(wait, can_proceed)
-    stuck[id] = Stuck { short: wait.needed - grants, lost: wait.helpers.size - grants }
+    lost = wait.helpers.filter(helper => not wait.granted.has(helper) and not can_proceed[helper])
+    stuck[id] = Stuck { short: wait.needed - obtainable(wait, can_proceed), lost: lost.sorted() }
   }
 
   stuck

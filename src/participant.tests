@@ -1,6 +1,6 @@
 import random { Rng }
-import ./cast { a, waiting }
-import ./model { Stuck, Wait }
+import ./cast { a, as_stuck, waiting }
+import ./model { Wait }
 
 // An investigation by the first process, where a test chooses what's delivered.
 type Bench { participants: List<Participant>, in_flight: List<Signal> }
@@ -51,12 +51,8 @@ fn check_against_model(waits: [Wait], edit rng: Rng) {
   var bench = Bench(waits)
   _ = bench.run(edit rng)
   verdict = bench.verdict() else panic("no verdict")
-  found = verdict.map((id, finding) => {
-    (Int(id), Stuck { short: finding.shortfall(), lost: finding.lost })
-  })
-
   reached = model.reached(waits, 0)
-  expect Map.of_pairs(found) == model.deadlocked(waits).filter((id, _) => reached.has(id))
+  expect as_stuck(verdict) == model.deadlocked(waits).filter((id, _) => reached.has(id))
 }
 
 test "the verdict is right for every way that four processes can wait for each other" {

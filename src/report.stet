@@ -34,7 +34,7 @@ pub fn describe(outcome: Outcome, script: Script) -> Text {
 
 fn describe_finding(finding: Finding) -> Text {
   "is {finding.shortfall().with_noun("reply", "replies")} short: "
-    + "it needs {finding.needed} of {finding.asked}, and {finding.lost} can never come"
+    + "it needs {finding.needed} of {finding.asked}, and {finding.lost.size} can never come"
 }
 
 fn list_names(ids: Set<ProcessId>, script: Script) -> Text {

@@ -1,4 +1,5 @@
 import random { Rng }
+import ./cast { as_stuck }
 import ./model { Stuck, Wait }
 import ./network { Percent }
 import ./node { Message }
@@ -116,12 +117,6 @@ fn Trial.heal_link(edit self) {
   @perform(:heal(ProcessId(other), ProcessId(one)))
 }
 
-fn as_stuck(verdict: Verdict) -> Map<Int, Stuck> {
-  Map.of_pairs(verdict.map((id, found) => {
-    (Int(id), Stuck { short: found.shortfall(), lost: found.lost })
-  }))
-}
-
 // Deadlocks only grow, so a verdict lies between the truth at its start and the truth now.
 fn Trial.check_verdicts(self) {
   stuck_now = model.deadlocked(@waits)
@@ -130,7 +125,9 @@ fn Trial.check_verdicts(self) {
     named = as_stuck(verdict)
     for id, found in named {
       expect stuck_now.has(id)
-      expect 1 <= found.short <= stuck_now[id].short and found.lost <= stuck_now[id].lost
+      expect 1 <= found.short <= stuck_now[id].short
+      expect Set.of(found.lost).size == found.lost.size
+      expect found.lost.all(helper => stuck_now[id].lost.has(helper))
     }
 
     investigation = @simulation.line_numbers.key_at(at)
@@ -139,7 +136,8 @@ fn Trial.check_verdicts(self) {
       expect participant.unanswered.is_empty()
       before = @stuck_at_start[at].get(id) else continue
       expect named.has(id)
-      expect named[id].short >= before.short and named[id].lost >= before.lost
+      expect named[id].short >= before.short
+      expect before.lost.all(helper => named[id].lost.has(helper))
     }
   }
 }

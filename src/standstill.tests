@@ -108,7 +108,7 @@ fn Standstill.conclusion(self, initiator: Int?, trace_text: Str) -> Text {
   for id, found in stuck {
     text.add("  {names[id]} is {found.short} {if found.short > 1 { "replies" } else { "reply" }} ")
     text.add("short: it needs {@sent[id].needed} of {@sent[id].helpers.size}, ")
-    text.add("and {found.lost} can never come\n")
+    text.add("and {found.lost.size} can never come\n")
   }
 
   text

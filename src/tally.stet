@@ -9,10 +9,11 @@
 import ./process { View }
 import ./request { ProcessId, Request, RequestNumber }
 
-// A deadlocked process needs `needed` of the `asked` replies, and `lost` of them can never come.
-pub data Finding { needed: Size, asked: Size, lost: Size }
+// A deadlocked process needs `needed` of the `asked` replies, and those of the `lost` helpers can
+// never come. A report's resends, receipts and reply all share that list.
+pub data Finding { needed: Size, asked: Size, lost: Frozen<List<ProcessId>> }
 
-pub fn Finding.shortfall(self) -> Int { @needed - (@asked - @lost) }
+pub fn Finding.shortfall(self) -> Int { @needed - (@asked - @lost.size) }
 
 pub type Purpose = notify(RequestNumber) | pretend_grant | poll | report(Finding)
 pub data Probe { from: ProcessId, to: ProcessId, purpose: Purpose }
@@ -68,7 +69,11 @@ pub fn Tally.handle(edit self, probe: Probe) -> List<Probe> {
 }
 
 pub fn Tally.finding(self) -> Finding {
-  Finding { needed: @request.needed, asked: @request.asked, lost: @request.pending.size }
+  Finding {
+    needed: @request.needed,
+    asked: @request.asked,
+    lost: Frozen.of(@request.pending.keys()),
+  }
 }
 
 // A waiter can't see a grant that's in transit, but the helper that sent it can.

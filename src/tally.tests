@@ -33,7 +33,7 @@ test "a process that's still short reports once to the initiator" {
   var tally = Tally(b, a, waiting(2, [a, c, d]))
   _ = tally.handle(from(c, :notify(1)))
   _ = tally.handle(from(d, :pretend_grant))
-  finding = Finding { needed: 2, asked: 3, lost: 2 }
+  finding = Finding { needed: 2, asked: 3, lost: Frozen.of([a, c]) }
   expect finding.shortfall() == 1
   expect tally.handle(from(c, :poll))
     == [to(a, :poll), to(c, :poll), to(d, :poll), to(a, :report(finding))]

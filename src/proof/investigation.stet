@@ -196,8 +196,8 @@ pub spec fn is_right(views: Views, named: [ProcessId], id: ProcessId, finding: F
   views.has(id)
     and finding.needed == views[id].request.needed
     and finding.asked == views[id].request.asked
-    and finding.lost == owed_by(views, named, id)
-    and finding.asked - finding.lost < finding.needed
+    and finding.lost.size == owed_by(views, named, id)
+    and finding.asked - finding.lost.size < finding.needed
 }
 
 // This has no claims of its own, so that lemmas can compare it before and after a delivery.

@@ -131,7 +131,7 @@ proof fn verdict_misses_nothing(
 
   require every each, finding in named { is_right(world.views, named.keys(), each, finding) }
   require world.has_spread(), group.has(id), world.is_reached(id)
-  claim named.has(id) and named[id].lost >= owed_by(at_start, group, id)
+  claim named.has(id) and named[id].lost.size >= owed_by(at_start, group, id)
 
   moves.stays_deadlocked(at_start, world.views, group)
   moves.is_owed_the_same(at_start, world.views, group, id)

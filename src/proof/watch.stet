@@ -123,7 +123,7 @@ pub fn Watch.verdict(self) -> Verdict? {
     if result is some(named) and is_deadlock(@at_start, group) {
       every id in group {
         if @has_reached(id) {
-          named.has(id) and named[id].lost >= owed_by(@at_start, group, id)
+          named.has(id) and named[id].lost.size >= owed_by(@at_start, group, id)
         }
       }
     }
@@ -150,7 +150,7 @@ pub fn Watch.verdict(self) -> Verdict? {
   prove every group: List<ProcessId> {
     every id in group {
       if is_deadlock(@at_start, group) and @twin.world.is_reached(id) {
-        verdict.has(id) and verdict[id].lost >= owed_by(@at_start, group, id)
+        verdict.has(id) and verdict[id].lost.size >= owed_by(@at_start, group, id)
       }
     }
   } by {
