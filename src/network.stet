@@ -46,6 +46,9 @@ pub type Network {
   pub readonly now: Time = 0,
   pub readonly trace: List<TraceEntry> = [],
   queue: Heap<Scheduled> = Heap(),
+  // The timers of messages without a delay. These run out in the order that they're set, so they
+  // can skip the heap, where much of a run's time goes.
+  timers: Deque<Scheduled> = Deque(),
   scheduled_count: Size = 0,
   // Each cut link, with the messages whose timers are stopped until it heals. Resending those would
   // be in vain, and so the queue runs empty exactly when nothing more can get through.
@@ -87,12 +90,15 @@ pub fn Network.is_cut(self, link: Link) -> Bool { @cuts.has(link) }
 // Moves the clock to the next event and returns it. If the deadline comes first, the clock stops
 // there.
 pub fn Network.advance(edit self, deadline: Time? = none) -> Event? {
-  if deadline is some(limit) and not (@queue.peek() is some(first) and first.at <= limit) {
+  is_timer_first = @timers.first() is some(timer)
+    and not (@queue.peek() is some(other) and is_earlier(other, timer))
+  due = if is_timer_first { @timers.first()?.at } else { @queue.peek()?.at }
+  if deadline is some(limit) and not (due is some(time) and time <= limit) {
     @now = limit
     return none
   }
 
-  next = try @queue.pop(is_earlier)
+  next = try if is_timer_first { @timers.pop_front() } else { @queue.pop(is_earlier) }
   @now = next.at
   if next.event is :arrival(packet) { @record(packet, :delivered) }
   next.event
@@ -102,7 +108,8 @@ fn Network.set_timer(edit self, message: Message, link: Link, departure: Time) {
   if edit @cuts.get(link) is some(stopped) {
     stopped.push(Stopped { message, departure })
   } else if @conditions.loss < 100 {  // Total loss is like a cut that never heals.
-    @schedule(departure + resend_after, :timer(message))
+    timer = @stamp(departure + resend_after, :timer(message))
+    if departure == @now { @timers.push_back(timer) } else { @queue.push(timer, is_earlier) }
   }
 }
 
@@ -112,7 +119,12 @@ fn Network.record(edit self, packet: Packet, fate: Fate) {
 
 fn Network.happens(edit self, chance: Percent) -> Bool { @rng.below(100) < chance }
 
-fn Network.schedule(edit self, at: Time, event: Event) {
-  @queue.push(Scheduled { at, order: @scheduled_count, event }, is_earlier)
+fn Network.schedule(edit self, at: Time, take event: Event) {
+  scheduled = @stamp(at, event)
+  @queue.push(scheduled, is_earlier)
+}
+
+fn Network.stamp(edit self, at: Time, take event: Event) -> Scheduled {
   @scheduled_count += 1
+  Scheduled { at, order: @scheduled_count, event }
 }

@@ -67,3 +67,23 @@ test "healing a link doesn't cut a delay short" {
   expect network.advance() == :timer(numbered(1))
   expect network.now == max(healed_at, 500)
 }
+
+test "events come in order of time, and timers that tie in the order that they were set" {
+  var network = Network(Conditions { repeat: 100 }), expected = List<(Time, Message)>()
+  var times = List<Time>(), timers = List<(Time, Message)>()
+  for now in 0..200 {
+    if now < 60 {
+      delay = now * now % 4
+      network.send(:message(numbered(now)), delay)
+      expected.push((now + delay + resend_after, numbered(now)))
+    }
+
+    while network.advance(now + 1) is some(event) {
+      times.push(network.now)
+      if event is :timer(message) { timers.push((network.now, message)) }
+    }
+  }
+
+  expect times.size == 180 and times.is_sorted()
+  expect timers == expected.sorted_by(timer => timer.0)
+}
