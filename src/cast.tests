@@ -14,9 +14,11 @@ pub fn waiting(needed: Size, helpers: [ProcessId]) -> View {
   View { request: Request(1, needed, Set.of(helpers)) }
 }
 
+pub fn as_numbers(ids: [ProcessId]) -> List<Int> { ids.map(id => Int(id)) }
+
 // A verdict in the model's terms.
 pub fn as_stuck(verdict: Verdict) -> Map<Int, Stuck> {
   Map.of_pairs(verdict.map((id, found) => {
-    (Int(id), Stuck { short: found.shortfall(), lost: found.lost.map(each => Int(each)).sorted() })
+    (Int(id), Stuck { short: found.shortfall(), lost: as_numbers(found.lost).sorted() })
   }))
 }

@@ -42,3 +42,41 @@ pub fn reached(waits: [Wait], first: Int) -> Set<Int> {
 
   found
 }
+
+// Who would be deadlocked if these processes were running.
+pub fn deadlocked_without(waits: [Wait], is_running: fn(Int) -> Bool) -> Map<Int, Stuck> {
+  deadlocked(List.filled_by(waits.size, id => if is_running(id) { Wait {} } else { waits[id] }))
+}
+
+pub fn cores(waits: [Wait], named: Map<Int, Stuck>) -> List<List<Int>> {
+  from_lines = List.filled_by(waits.size, id => {
+    if named.get(id) is some(stuck) { Wait { needed: 1, helpers: stuck.lost } } else { Wait {} }
+  })
+
+  reach = List.filled_by(waits.size, id => reached(from_lines, id))
+  ids = named.keys().sorted()
+  var found = List<List<Int>>()
+  for id in ids {
+    group = ids.filter(other => reach[id].has(other) and reach[other].has(id))
+    if group[0] == id and not deadlocked_without(waits, each => not group.has(each)).is_empty() {
+      found.push(group)
+    }
+  }
+
+  found
+}
+
+// Every request that can be made of these helpers, and no request at all.
+pub fn possible_waits(candidates: [Int]) -> List<Wait> {
+  var waits: List<Wait> = [Wait {}]
+  for chosen in 1..(1 << candidates.size) {
+    var helpers = List<Int>()
+    for at, candidate in candidates {
+      if (chosen >> at) & 1 == 1 { helpers.push(candidate) }
+    }
+
+    for needed in 1..=helpers.size { waits.push(Wait { needed, helpers }) }
+  }
+
+  waits
+}

@@ -1,6 +1,6 @@
 import random { Rng }
 import ./cast { a, as_stuck, waiting }
-import ./model { Wait }
+import ./model { Wait, possible_waits }
 
 // An investigation by the first process, where a test chooses what's delivered.
 type Bench { participants: List<Participant>, in_flight: List<Signal> }
@@ -30,21 +30,6 @@ fn Bench.run(edit self, edit rng: Rng, lost: Signal? = none) -> Set<Signal> {
   }
 
   delivered
-}
-
-// Every request that can be made of these helpers, and no request at all.
-fn possible_waits(candidates: [Int]) -> List<Wait> {
-  var waits: List<Wait> = [Wait {}]
-  for chosen in 1..(1 << candidates.size) {
-    var helpers = List<Int>()
-    for at, candidate in candidates {
-      if (chosen >> at) & 1 == 1 { helpers.push(candidate) }
-    }
-
-    for needed in 1..=helpers.size { waits.push(Wait { needed, helpers }) }
-  }
-
-  waits
 }
 
 fn check_against_model(waits: [Wait], edit rng: Rng) {

@@ -1,0 +1,65 @@
+import random { Rng }
+import ./cast { as_numbers }
+import ./model { Wait, possible_waits }
+
+// Reports come in any order, and so do the helpers in each.
+fn verdict_on(waits: [Wait], edit rng: Rng) -> Verdict {
+  var reports = List<(ProcessId, Finding)>()
+  for id, stuck in model.deadlocked(waits) {
+    var lost = stuck.lost.map(helper => ProcessId(helper))
+    rng.shuffle(edit lost)
+    asked = waits[id].helpers.size
+    reports.push(
+      (ProcessId(id), Finding { needed: waits[id].needed, asked, lost: Frozen.of(lost) })
+    )
+  }
+
+  rng.shuffle(edit reports)
+  Map.of_pairs(reports)
+}
+
+fn check_against_model(waits: [Wait], edit rng: Rng) {
+  explained = Explanation(verdict_on(waits, edit rng))
+  named = model.deadlocked(waits)
+  expect explained.cores.map(core => as_numbers(core)) == model.cores(waits, named)
+}
+
+test "the explanation is right for every way that four processes can wait for each other" {
+  set_time_limit(120s)
+  var rng = random.new(1)
+  first = each(possible_waits([1, 2, 3]))
+  for second in possible_waits([0, 2, 3]) {
+    for third in possible_waits([0, 1, 3]) {
+      for fourth in possible_waits([0, 1, 2]) {
+        check_against_model([first, second, third, fourth], edit rng)
+      }
+    }
+  }
+}
+
+test "and for three that may also wait for themselves" {
+  var rng = random.new(2)
+  waits = possible_waits([0, 1, 2])
+  first = each(waits)
+  for second in waits {
+    for third in waits { check_against_model([first, second, third], edit rng) }
+  }
+}
+
+// Helpers are drawn from those nearby. The nearer they are, the more groups there tend to be.
+fn check_drawn(seed: Int) {
+  var rng = random.new(seed)
+  ids = List.filled_by(rng.between(1, 24), id => Int(id))
+  distance = rng.between(1, 8)
+  waits = ids.map(id => {
+    helper_count = rng.between(1, 4)
+    helpers = rng.sample(ids.filter(other => (other - id).abs() <= distance), helper_count)
+    Wait { needed: rng.between(1, helpers.size), helpers, granted: rng.sample(ids, 1) }
+  })
+
+  check_against_model(waits, edit rng)
+}
+
+test "and for larger deadlocks" { check_drawn(each(0..500)) }
+
+test "and from any seed" (seed: u32) { check_drawn(seed) }
