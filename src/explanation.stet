@@ -1,4 +1,5 @@
-// Who causes a deadlock. This needs only the verdict, which the initiator has from the reports.
+// Who causes a deadlock, and whom to abort. This needs only the verdict, which the initiator has
+// from the reports.
 import graph
 import ./participant { Verdict }
 import ./rehearsal { Rehearsal }
@@ -6,13 +7,15 @@ import ./request { ProcessId }
 import ./tally { Finding }
 
 // Processes are in order of their ids, and cores in order of their first members.
-pub data Explanation { cores: List<List<ProcessId>> }
+pub data Explanation { cores: List<List<ProcessId>>, victims: List<ProcessId> }
 
 pub fn Explanation.new(verdict: Verdict) -> Explanation {
   groups = find_groups(verdict)
   isolated = isolate(verdict, groups)
   cores = groups.filter(group => group.any(id => isolated.is_stuck(id)))
-  Explanation { cores }
+  members = cores.flat_map(core => copy core)
+  victims = choose_victims(verdict, members.sorted_by(id => (isolated.waiter_count(id), id)))
+  Explanation { cores, victims: victims.sorted() }
 }
 
 // The largest sets of processes that all reach one another through their lost helpers.
@@ -37,4 +40,31 @@ fn isolate(verdict: Verdict, groups: [List<ProcessId>]) -> Rehearsal {
   var isolated = Rehearsal(findings)
   _ = isolated.abort(findings.keys().filter(id => findings[id].shortfall() <= 0))
   isolated
+}
+
+// Spares each candidate in turn, if aborting the rest of them would still free everyone.
+fn choose_victims(verdict: Verdict, candidates: [ProcessId]) -> List<ProcessId> {
+  var rehearsal = Rehearsal(verdict)
+  narrow(edit rehearsal, [], candidates)
+}
+
+// Returns the candidates that can't be spared once `aborted` are, and leaves the rehearsal as it
+// was. While the earlier half take their turns, the later half are all still victims, so those are
+// aborted just once for all of them. A ring then takes log n passes, and not n.
+fn narrow(
+  edit rehearsal: Rehearsal,
+  aborted: [ProcessId],
+  candidates: [ProcessId],
+) -> List<ProcessId> {
+  freed = rehearsal.abort(aborted)
+  var victims = candidates.filter(id => rehearsal.is_stuck(id))
+  if victims.size > 1 {
+    half = victims.size / 2
+    earlier = narrow(edit rehearsal, victims[half..], victims[..half])
+    later = narrow(edit rehearsal, earlier, victims[half..])
+    victims = earlier + later
+  }
+
+  rehearsal.undo(freed)
+  victims
 }

@@ -22,6 +22,13 @@ fn check_against_model(waits: [Wait], edit rng: Rng) {
   explained = Explanation(verdict_on(waits, edit rng))
   named = model.deadlocked(waits)
   expect explained.cores.map(core => as_numbers(core)) == model.cores(waits, named)
+
+  victims = as_numbers(explained.victims)
+  expect victims == model.victims(waits, named)
+  expect model.frees_all(waits, named, victims)
+  for spared in victims {
+    expect not model.frees_all(waits, named, victims.filter(id => id != spared))
+  }
 }
 
 test "the explanation is right for every way that four processes can wait for each other" {

@@ -44,7 +44,7 @@ pub fn reached(waits: [Wait], first: Int) -> Set<Int> {
 }
 
 // Who would be deadlocked if these processes were running.
-pub fn deadlocked_without(waits: [Wait], is_running: fn(Int) -> Bool) -> Map<Int, Stuck> {
+fn deadlocked_without(waits: [Wait], is_running: fn(Int) -> Bool) -> Map<Int, Stuck> {
   deadlocked(List.filled_by(waits.size, id => if is_running(id) { Wait {} } else { waits[id] }))
 }
 
@@ -64,6 +64,27 @@ pub fn cores(waits: [Wait], named: Map<Int, Stuck>) -> List<List<Int>> {
   }
 
   found
+}
+
+pub fn victims(waits: [Wait], named: Map<Int, Stuck>) -> List<Int> {
+  var turns = List<(Int, Int)>()
+  for core in cores(waits, named) {
+    for id in core {
+      turns.push((core.count(member => named[member].lost.has(id)), id))
+    }
+  }
+
+  var left = turns.map(turn => turn.1)
+  for (_, id) in turns.sorted() {
+    others = left.filter(other => other != id)
+    if frees_all(waits, named, others) { left = others }
+  }
+
+  left.sorted()
+}
+
+pub fn frees_all(waits: [Wait], named: Map<Int, Stuck>, aborted: [Int]) -> Bool {
+  not deadlocked_without(waits, id => aborted.has(id)).any((id, _) => named.has(id))
 }
 
 // Every request that can be made of these helpers, and no request at all.
