@@ -36,6 +36,33 @@ A link is listed if it's still cut when the run ends, and one of that investigat
 replies, counting reports, was sent over it and never arrived. Healing it may let the investigation
 go on to meet another cut. Only with `--loss 100` can there be none to list.
 
+## Explaining a deadlock
+
+    $ tmp/anytwo examples/way-out.txt --explain
+    investigation of everyone (line 5): 4 processes deadlocked
+      job is 1 reply short: it needs 1 of 1, and 1 can never come
+        from web
+      web is 1 reply short: it needs 2 of 3, and 2 can never come
+        from auth, cache
+      auth is 1 reply short: it needs 1 of 1, and 1 can never come
+        from web
+      cache is 1 reply short: it needs 1 of 1, and 1 can never come
+        from web
+      core: web, auth, cache
+      way out: abort web
+
+- `from` lists the helpers whose replies can never come.
+- A group is a largest set of named processes that all reach one another along `from` lines. It's a
+  *core* if some member would stay deadlocked with everyone outside it running.
+- The way out starts with every member of every core as a victim. Each is taken in turn, beginning
+  with the one that the fewest `from` lines of its own core list, and on a tie the one first named.
+  It's spared if aborting the remaining victims would still leave no named process deadlocked. So no
+  victim could have been spared, but **this isn't always the fewest victims.**
+
+All of this comes from the investigation's reports, with no extra packets. Explaining 20,000
+processes adds up to about two seconds. At worst, the time grows with the number of victims times
+the number of waits.
+
 ## Scripts
 
 | Line | Meaning |

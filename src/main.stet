@@ -15,6 +15,7 @@ data Options {
   repeat: Percent = 0,    // the share of packets that it delivers twice
   seed: Int = 1,          // decides the delays, losses and repeats
   trace: Bool,            // first print each packet that's delivered or lost
+  explain: Bool,          // say who causes each deadlock, and whom to abort
 }
 
 Options is cli.Cli {
@@ -52,7 +53,7 @@ fn run(options: Options) -> Status {
   played = simulation.run(parsed, conditions)
   io.with_stdout(add => {
     for entry in played.trace { add(report.describe_entry(entry, parsed)) }
-    for outcome in played.outcomes { add(report.describe(outcome, parsed)) }
+    for outcome in played.outcomes { add(report.describe(outcome, parsed, options.explain)) }
   })
 
   status_of(played.outcomes)

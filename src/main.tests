@@ -5,6 +5,7 @@ import ./standstill { Standstill }
 const harmless_circle: Str = embed "../examples/harmless-circle.txt"
 const grant_in_transit: Str = embed "../examples/grant-in-transit.txt"
 const cut_link: Str = embed "../examples/cut-link.txt"
+const way_out: Str = embed "../examples/way-out.txt"
 
 const one_request = "request a 1 of b\ninvestigate a"
 
@@ -14,7 +15,15 @@ fn with_tool(scene: fn()) {
 
 // The answer has to be the same on a good network and on a bad one.
 fn expect_answer(input: Str, exit_code: u8, lines: Str) {
-  options = each("", "--repeat 100", "--loss 50 --repeat 30 --seed 7")
+  expect_output(each("", "--repeat 100", "--loss 50 --repeat 30 --seed 7"), input, exit_code, lines)
+}
+
+fn expect_explained(input: Str, exit_code: u8, lines: Str) {
+  faults = each("", "--repeat 100", "--loss 50", "--loss 30 --repeat 30")
+  expect_output("--explain {faults}", input, exit_code, lines)
+}
+
+fn expect_output(options: Str, input: Str, exit_code: u8, lines: Str) {
   with_tool(() => {
     expect run_command(options, input: input) == CommandResult { exit_code, stdout: "{lines}\n" }
   })
@@ -206,7 +215,8 @@ fn check_standstill(seed: Int, faults: Str) -> u8 {
   drawn = Standstill(seed)
   input = drawn.lines.join("\n")
   options = "--seed {seed} {faults}"
-  stdout = drawn.expected_output(run_command("--trace {options}", input: input).stdout)
+  traced = run_command("--trace {options}", input: input).stdout
+  stdout = drawn.expected_output(traced, is_explained: false)
   exit_code: u8 = if stdout.contains("deadlocked") {
     1
   } else if stdout.contains("no verdict") {
@@ -216,6 +226,11 @@ fn check_standstill(seed: Int, faults: Str) -> u8 {
   }
 
   expect run_command(options, input: input) == CommandResult { exit_code, stdout }
+
+  // An explanation takes no extra packets.
+  explained = traced.trim_suffix(stdout) + drawn.expected_output(traced, is_explained: true)
+  expect run_command("--trace --explain {options}", input: input)
+    == CommandResult { exit_code, stdout: explained }
   exit_code
 }
 
@@ -377,5 +392,49 @@ test "a name may come before its request, and is listed from where it first came
     investigation by a (line 9): 2 processes deadlocked
       b is 1 reply short: it needs 1 of 1, and 1 can never come
       a is 1 reply short: it needs 2 of 2, and 1 can never come
+    """)
+}
+
+test "an explanation leaves a bystander out of the core" with scenarios {
+  expect_explained(way_out, 1, """
+    investigation of everyone (line 5): 4 processes deadlocked
+      job is 1 reply short: it needs 1 of 1, and 1 can never come
+        from web
+      web is 1 reply short: it needs 2 of 3, and 2 can never come
+        from auth, cache
+      auth is 1 reply short: it needs 1 of 1, and 1 can never come
+        from web
+      cache is 1 reply short: it needs 1 of 1, and 1 can never come
+        from web
+      core: web, auth, cache
+      way out: abort web
+    """)
+}
+
+test "a circle is a core only if it would be deadlocked by itself" with scenarios {
+  script_text = """
+    request x 1 of y a
+    request y 1 of x
+    request a 2 of s b
+    request b 1 of a
+    request s 1 of s
+    investigate x
+    """
+
+  expect_explained(script_text, 1, """
+    investigation by x (line 6): 5 processes deadlocked
+      x is 1 reply short: it needs 1 of 2, and 2 can never come
+        from y, a
+      y is 1 reply short: it needs 1 of 1, and 1 can never come
+        from x
+      a is 2 replies short: it needs 2 of 2, and 2 can never come
+        from s, b
+      s is 1 reply short: it needs 1 of 1, and 1 can never come
+        from s
+      b is 1 reply short: it needs 1 of 1, and 1 can never come
+        from a
+      core: a, b
+      core: s
+      way out: abort s, b
     """)
 }

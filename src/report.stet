@@ -1,4 +1,5 @@
 // Puts the outcomes and the trace of a run into words.
+import ./explanation { Explanation }
 import ./network { TraceEntry }
 import ./node { Body, Packet }
 import ./request { ProcessId }
@@ -7,7 +8,7 @@ import ./simulation { Outcome }
 import ./tally { Finding, Purpose }
 
 // Processes are listed in the order that the script first names them.
-pub fn describe(outcome: Outcome, script: Script) -> Text {
+pub fn describe(outcome: Outcome, script: Script, should_explain: Bool) -> Text {
   scope = if outcome.initiator is some(id) { "by {script.name(id)}" } else { "of everyone" }
   title = "investigation {scope} (line {outcome.line_number})"
   match outcome.conclusion {
@@ -16,12 +17,19 @@ pub fn describe(outcome: Outcome, script: Script) -> Text {
       var text = "{title}: {verdict.size.with_noun("process", "processes")} deadlocked\n"
       for id in verdict.keys().sorted() {
         text.add("  {script.name(id)} {describe_finding(verdict[id])}\n")
+        if should_explain {
+          text.add("    from {list_names(verdict[id].lost, script)}\n")
+        }
+      }
+
+      if should_explain {
+        text.add(describe_explanation(Explanation(verdict), "way out: abort", script))
       }
 
       text
     }
     :no_verdict(unheard_from, cuts) => {
-      owing = list_names(unheard_from, script)
+      owing = list_names(unheard_from.keys(), script)
       var text = "{title}: no verdict, as probes to {owing} are unanswered\n"
       for link in cuts.keys().sorted_by(each => (each.low, each.high)) {
         text.add("  the link between {script.name(link.low)} and {script.name(link.high)} is cut\n")
@@ -37,8 +45,13 @@ fn describe_finding(finding: Finding) -> Text {
     + "it needs {finding.needed} of {finding.asked}, and {finding.lost.size} can never come"
 }
 
-fn list_names(ids: Set<ProcessId>, script: Script) -> Text {
-  ids.keys().sorted().map(id => script.name(id)).join(", ")
+fn describe_explanation(explanation: Explanation, victims_label: Str, script: Script) -> Text {
+  explanation.cores.map(core => "  core: {list_names(core, script)}\n").join("")
+    + "  {victims_label} {list_names(explanation.victims, script)}\n"
+}
+
+fn list_names(ids: [ProcessId], script: Script) -> Text {
+  ids.sorted().map(id => script.name(id)).join(", ")
 }
 
 pub fn describe_entry(entry: TraceEntry, script: Script) -> Text {

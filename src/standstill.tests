@@ -68,18 +68,19 @@ fn Standstill.cut(edit self, one: Int, other: Int) {
 
 // Who owes a reply, and which cuts were met, depend on the order of the packets. So those are read
 // from the trace.
-pub fn Standstill.expected_output(self, trace_text: Str) -> Text {
+pub fn Standstill.expected_output(self, trace_text: Str, is_explained: Bool) -> Text {
   first_line = @lines.size - @sent.size
   var output = ""
   for id in 0..@sent.size {
     output.add("investigation by {names[id]} (line {first_line + id}): ")
-    output.add(@conclusion(id, trace_text))
+    output.add(@conclusion(id, trace_text, is_explained))
   }
 
-  output + "investigation of everyone (line {@lines.size}): {@conclusion(none, trace_text)}"
+  output.add("investigation of everyone (line {@lines.size}): ")
+  output + @conclusion(none, trace_text, is_explained)
 }
 
-fn Standstill.conclusion(self, initiator: Int?, trace_text: Str) -> Text {
+fn Standstill.conclusion(self, initiator: Int?, trace_text: Str, is_explained: Bool) -> Text {
   everyone = List.filled_by(@sent.size, id => Int(id))
   reached = if initiator is some(id) { model.reached(@arrived, id) } else { Set.of(everyone) }
   stuck = model.deadlocked(@sent).filter((id, _) => reached.has(id))
@@ -99,8 +100,7 @@ fn Standstill.conclusion(self, initiator: Int?, trace_text: Str) -> Text {
 
     links = holdups.expected_lines(@lines, trace_text, "[{name} #1]")
     expect not links.is_empty()
-    return "no verdict, as probes to {owing.map(id => names[id]).join(", ")} are unanswered\n"
-      + links
+    return "no verdict, as probes to {list_names(owing)} are unanswered\n" + links
   }
 
   if stuck.is_empty() { return "no deadlock\n" }
@@ -109,10 +109,15 @@ fn Standstill.conclusion(self, initiator: Int?, trace_text: Str) -> Text {
     text.add("  {names[id]} is {found.short} {if found.short > 1 { "replies" } else { "reply" }} ")
     text.add("short: it needs {@sent[id].needed} of {@sent[id].helpers.size}, ")
     text.add("and {found.lost.size} can never come\n")
+    if is_explained { text.add("    from {list_names(found.lost)}\n") }
   }
 
-  text
+  if not is_explained { return text }
+  for core in model.cores(@sent, stuck) { text.add("  core: {list_names(core)}\n") }
+  text + "  way out: abort {list_names(model.victims(@sent, stuck))}\n"
 }
+
+fn list_names(ids: [Int]) -> Text { ids.map(id => names[id]).join(", ") }
 
 fn Standstill.is_cut_off(self, waiter: Int, helper: Int) -> Bool {
   wait = @arrived[waiter]

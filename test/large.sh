@@ -3,9 +3,10 @@
 set -e
 
 # Takes the exit code and the number of deadlocked processes to expect from the file called script.
+# It may also take an option.
 check() {
   code=0
-  "$PROGRAM" script --loss 10 --repeat 10 > out || code=$?
+  "$PROGRAM" script --loss 10 --repeat 10 $3 > out || code=$?
   named=$(awk '/ short: / { count++ } END { print count + 0 }' out)
   if [ "$code $named" != "$1 $2" ]; then
     echo "expected exit code $1 and $2 deadlocked, but got $code and $named"
@@ -53,3 +54,29 @@ awk 'BEGIN {
   for (i = 0; i < 20000; i++) printf " p%d", i
 }' > script
 check 1 20001
+
+# Takes the number of cores and of victims to expect in the last output.
+check_way_out() {
+  found=$(awk -F, '/^  core:/ { cores++ } /^  way out:/ { victims += NF }
+    END { print cores + 0, victims + 0 }' out)
+  if [ "$found" != "$1 $2" ]; then
+    echo "expected $1 cores and $2 victims, but got $found"
+    exit 1
+  fi
+}
+
+# One large core with few victims.
+ring 20000 0
+check 1 20000 --explain
+check_way_out 1 2
+
+# Many small cores, and a long chain that waits for every other one. That's the slowest kind to
+# explain, since the chain is freed again for each of the rest.
+awk 'BEGIN {
+  for (i = 0; i < 10000; i++) printf "request q%d 1 of q%d\n", i, i
+  for (i = 0; i < 9999; i++) printf "request p%d 1 of p%d\n", i, i + 1
+  printf "request p9999 5000 of"
+  for (i = 0; i < 10000; i += 2) printf " q%d", i
+}' > script
+check 1 20000 --explain
+check_way_out 10000 10000

@@ -1,0 +1,4 @@
+request job 1 of web
+request web 2 of auth cache db
+request auth 1 of web
+request cache 1 of web
