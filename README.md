@@ -75,13 +75,21 @@ the number of waits.
 | `wait 50` | 50 ticks pass. A packet takes from 1 to 10, and a repeat up to 100. |
 | `wait` | Time passes until nothing more can be delivered, as it does when the script ends. |
 | `cut a b`, `heal a b` | Every packet that's sent between a and b is lost, until the link heals. |
+| `abort a` | a gives up its request, if it's blocked, and is running again. |
 
 `#` begins a comment. Lines take no time, so an investigation overlaps the lines after it unless you
 `wait`. But a blocked process can't request or grant, and a helper can't grant a request before it
 arrives, so such a line waits for as long as it has to.
 
+The grants that an aborted process has sent still count. A grant for its abandoned request is
+allowed, and counts for nothing. An abort during an investigation could make it see a deadlock that
+never was, so the line first waits until every earlier investigation has its verdict. If some never
+can, the error gives the earliest:
+
+    anytwo: line 7: the investigation on line 6 can't finish
+
 A process exists if some `request` line names it, earlier or later, as the waiter or as a helper.
-Any other name in an `investigate`, `cut` or `heal` line is an error:
+Any other name in an `investigate`, `cut`, `heal` or `abort` line is an error:
 
     anytwo: line 3: no request names A
 

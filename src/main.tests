@@ -438,3 +438,52 @@ test "a circle is a core only if it would be deadlocked by itself" with scenario
       way out: abort s, b
     """)
 }
+
+test "a grant for an abandoned request counts for nothing" with scenarios {
+  script_text = """
+    request a 2 of b c
+    grant b to a delay 500
+    abort a
+    grant c to a
+    request a 2 of b c
+    grant c to a delay 900
+    request b 1 of a
+    request c 1 of a
+    wait 700
+    investigate
+    """
+
+  expect_explained(script_text, 1, """
+    investigation of everyone (line 10): 3 processes deadlocked
+      a is 1 reply short: it needs 2 of 2, and 1 can never come
+        from b
+      b is 1 reply short: it needs 1 of 1, and 1 can never come
+        from a
+      c is 1 reply short: it needs 1 of 1, and 1 can never come
+        from a
+      core: a, b
+      way out: abort b
+    """)
+}
+
+test "a grant that an aborted process has sent still counts" with scenarios {
+  script_text = "request a 1 of b\ngrant b to a delay 9000\nrequest b 1 of b\nabort b\n"
+  expect_answer(
+    "{script_text}request b 1 of a",
+    0,
+    "investigation of everyone (line 6): no deadlock",
+  )
+}
+
+test "waits from before and after an abort don't pass for a deadlock" with scenarios {
+  script_text = "request a 1 of b\ninvestigate a\nabort a\nrequest b 1 of a"
+  expect_answer(script_text, 0, "investigation by a (line 2): no deadlock")
+}
+
+test "an abort can't wait for a heal that comes after it" with scenarios {
+  requests = "request a 1 of b\nrequest c 1 of d\nwait\n"
+  expect_error(
+    "{requests}cut a b\ninvestigate c\ninvestigate a\nabort c\nheal a b\n",
+    "line 7: the investigation on line 6 can't finish",
+  )
+}

@@ -86,6 +86,9 @@ pub fn Node.grant(edit self, waiter: ProcessId, number: RequestNumber) -> List<P
   @send([Message { from: @id, to: waiter, body: :grant(number) }])
 }
 
+// An investigation that overlapped this could see a deadlock that never was.
+pub fn Node.abort(edit self) { @process.abort() }
+
 pub fn Node.investigate(edit self) -> (InvestigationId, List<Packet>) {
   // Each investigation gets an id of its own, and starting it leaves the others alone.
   claim @investigations_started == old @investigations_started + 1

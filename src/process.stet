@@ -4,7 +4,7 @@ import ./request { ProcessId, Request, RequestNumber }
 
 // All that an investigation needs to know about one process.
 pub data View {
-  // Its latest request. Before the first, this is one that needs nothing.
+  // Its latest request. Before the first, and after an abort, this is one that needs nothing.
   request: Request = Request(0, 0, Set()),
   // The latest request that it has granted to each waiter, whether or not the grant has arrived.
   granted: Grants = Grants(),
@@ -39,6 +39,15 @@ pub fn Process.ask(edit self, needed: Size, helpers: Set<ProcessId>) -> RequestN
 
   @view.request = Request(@view.request.number + 1, needed, copy helpers)
   @view.request.number
+}
+
+// The request keeps its number, so a grant for it can't count for the next one.
+pub fn Process.abort(edit self) {
+  claim not @is_blocked()
+  claim identical(@view.granted, old @view.granted)
+  claim (old self).is_blocked() or identical(self, old self)
+
+  if @is_blocked() { @view.request = Request(@view.request.number, 0, Set()) }
 }
 
 pub fn Process.has_heard(self, waiter: ProcessId, number: RequestNumber) -> Bool {

@@ -38,3 +38,15 @@ test "a frozen view has only the grants that were sent before it" {
   expect helper.view.has_granted(a, 1) and helper.view.has_granted(a, 2)
   expect not helper.view.has_granted(a, 3) and not helper.view.has_granted(b, 2)
 }
+
+test "a grant for an abandoned request counts for nothing, even once the helper is asked again" {
+  var process = Process()
+  abandoned = process.ask(1, Set.of([b]))
+  process.abort()
+  expect not process.is_blocked() and process.view.awaited().is_empty()
+  later = process.ask(1, Set.of([b]))
+  process.receive_grant(b, abandoned)
+  expect process.is_blocked()
+  process.receive_grant(b, later)
+  expect not process.is_blocked()
+}

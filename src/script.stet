@@ -10,12 +10,13 @@ pub type Action =
   | wait(ticks: Ticks?)                 // With none, until nothing more can be delivered.
   | cut(ProcessId, ProcessId)
   | heal(ProcessId, ProcessId)
+  | abort(ProcessId)
 
 // The processes that some request has to name too, or they're taken for typos. A grant is left out,
 // since it's refused unless its own waiter has asked its helper.
 pub fn Action.subjects(self) -> List<ProcessId> {
   match self {
-    :investigate(some(initiator)) => [initiator]
+    :investigate(some(id)) | :abort(id) => [id]
     :cut(one, other) | :heal(one, other) => [one, other]
     :investigate(none) | :request(_, _, _) | :grant(_, _, _) | :wait(_) => []
   }
@@ -59,6 +60,7 @@ table Keyword | form: Str {
   wait        | "wait [TICKS]"
   cut         | "cut PROCESS PROCESS"
   heal        | "heal PROCESS PROCESS"
+  abort       | "abort PROCESS"
 }
 
 // A script that has no investigation is read as if it had one more line, `investigate`.
@@ -117,6 +119,7 @@ fn parse_action(first: Str, rest: [Str], edit names: Set<Text>) -> Action {
     }
     (:cut, [one, other]) => :cut(identify(one, edit names), identify(other, edit names))
     (:heal, [one, other]) => :heal(identify(one, edit names), identify(other, edit names))
+    (:abort, [victim]) => :abort(identify(victim, edit names))
     else => fail Mistake { message: "expected {keyword.form}" }
   }
 }

@@ -14,11 +14,11 @@ pub data Run { outcomes: List<Outcome>, trace: List<TraceEntry> }
 
 // Returns the outcome of each investigation, once nothing more can be delivered.
 pub fn run(script: Script, conditions: Conditions) -> Run {
-  // Nothing is answered unless some request names each process that's investigated, cut or healed.
+  // Nothing is answered unless some request names each process that one of these lines does.
   claim if succeeds {
     every step in script.steps {
       match step.action {
-        :investigate(some(initiator)) => script.is_requested(initiator)
+        :investigate(some(id)) | :abort(id) => script.is_requested(id)
         :cut(one, other) | :heal(one, other) =>
           script.is_requested(one) and script.is_requested(other)
         else => true
@@ -48,6 +48,7 @@ type Refusal =
   | blocked(ProcessId)
   | never_asked(waiter: ProcessId, helper: ProcessId)
   | request_lost(waiter: ProcessId, helper: ProcessId)
+  | stalled(investigation_line: Size)
 
 fn Refusal.explain(self, script: Script) -> Text {
   match self {
@@ -56,6 +57,7 @@ fn Refusal.explain(self, script: Script) -> Text {
     :request_lost(waiter, helper) => {
       "{script.name(waiter)}'s request can't reach {script.name(helper)}"
     }
+    :stalled(line_number) => "the investigation on line {line_number} can't finish"
   }
 }
 
@@ -66,6 +68,7 @@ type Simulation {
   // For each waiter and helper, the request that a `grant` line answers.
   latest_requests: Map<(ProcessId, ProcessId), RequestNumber> = Map(),
   line_numbers: Map<InvestigationId, Size> = Map(),
+  finished_count: Size = 0,  // The first so many investigations are known to have their verdicts.
 }
 
 fn Simulation.new(process_count: Size, conditions: Conditions) -> Simulation {
@@ -92,6 +95,7 @@ fn Simulation.perform(edit self, step: Step) {
     :wait(ticks) => @wait(ticks)
     :cut(one, other) => @network.cut(one, other)
     :heal(one, other) => @network.heal(one, other)
+    :abort(victim) => @abort([victim])
   }
 }
 
@@ -120,6 +124,11 @@ fn Simulation.investigate(edit self, initiator: ProcessId, line_number: Size) {
   @send(packets)
 }
 
+fn Simulation.abort(edit self, victims: [ProcessId]) {
+  @wait_for_verdicts()
+  for victim in victims { @node(victim).abort() }
+}
+
 fn Simulation.wait(edit self, ticks: Ticks?) {
   deadline = ticks.map(count => @network.now + count)
   while @advance(deadline) {}
@@ -128,6 +137,17 @@ fn Simulation.wait(edit self, ticks: Ticks?) {
 fn Simulation.wait_until_running(edit self, id: ProcessId) {
   while @node(id).process.is_blocked() {
     if not @advance() { fail Refusal.blocked(id) }
+  }
+}
+
+fn Simulation.wait_for_verdicts(edit self) {
+  while @finished_count < @line_numbers.size {
+    investigation = @line_numbers.key_at(@finished_count)
+    if @node(investigation.initiator).verdict(investigation) is not none {
+      @finished_count += 1
+    } else if not @advance() {
+      fail Refusal.stalled(@line_numbers[investigation])
+    }
   }
 }
 

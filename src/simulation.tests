@@ -14,6 +14,7 @@ type Trial {
   asked: Set<(Int, Int)> = Set(),  // Each waiter, with each helper that it has ever asked.
   cuts: Set<(Int, Int)> = Set(),
   stuck_at_start: List<Map<Int, Stuck>> = [],  // One for each investigation.
+  before_abort: List<Outcome> = [],            // The outcomes as they stood at the latest abort.
 }
 
 fn Trial.new(process_count: Size, conditions: Conditions) -> Trial {
@@ -24,7 +25,10 @@ fn Trial.new(process_count: Size, conditions: Conditions) -> Trial {
   }
 }
 
-fn Trial.perform(edit self, action: Action) { @simulation.perform(Step { line_number: 1, action }) }
+// An investigation's line number is its position among them.
+fn Trial.perform(edit self, action: Action) {
+  @simulation.perform(Step { line_number: @simulation.line_numbers.size, action })
+}
 
 fn Trial.is_cut(self, one: Int, other: Int) -> Bool {
   @cuts.has((one, other)) or @cuts.has((other, one))
@@ -43,7 +47,7 @@ fn Trial.attempt(edit self, action: Action) -> Bool {
         }.is_blocked()
       }
       :request_lost(waiter, helper) => @is_cut(Int(waiter), Int(helper))
-      :never_asked(_, _) => false
+      :never_asked(_, _) | :stalled(_) => false
     }
 
     return false
@@ -52,15 +56,16 @@ fn Trial.attempt(edit self, action: Action) -> Bool {
   true
 }
 
-fn Trial.take_random_step(edit self) {
+fn Trial.take_random_step(edit self, has_aborts: Bool) {
   actor = @rng.below(@waits.size)
-  match @rng.below(14) {
+  match @rng.below(if has_aborts { 16 } else { 14 }) {
     0..=2 => @request(actor)
     3..=7 => @grant(actor)
     8 => @investigate(if @rng.chance(0.2) { none } else { ProcessId(actor) })
     9 => @cut_link(actor, @rng.below(@waits.size))
     10 | 11 => @heal_link()
-    else => @perform(:wait(@rng.below(25)))
+    12 | 13 => @perform(:wait(@rng.below(25)))
+    else => @abort(actor)
   }
 }
 
@@ -105,6 +110,31 @@ fn Trial.investigate(edit self, initiator: ProcessId?) {
   @perform(:investigate(initiator))
 }
 
+fn Trial.abort(edit self, victim: Int) {
+  if @attempt_after_verdicts(:abort(ProcessId(victim)), @simulation) { @waits[victim] = Wait {} }
+}
+
+// The action has to wait just as long as `twin` takes to give every verdict. Returns false if it's
+// refused.
+fn Trial.attempt_after_verdicts(edit self, action: Action, take twin: Simulation) -> Bool {
+  while twin.first_without_verdict() is not none and twin.advance() {}
+  @perform(action) catch refusal {
+    expect refusal is :stalled(line_number) and twin.first_without_verdict() == line_number
+    return false
+  }
+
+  expect @simulation.first_without_verdict() is none
+  expect @simulation.network.now == twin.network.now
+  expect @simulation.network.trace.size == twin.network.trace.size
+  @check_verdicts()
+  @before_abort = @simulation.outcomes()
+  true
+}
+
+fn Simulation.first_without_verdict(self) -> Int? {
+  @outcomes().find_where(outcome => outcome.conclusion is :no_verdict(_, _))
+}
+
 fn Trial.cut_link(edit self, one: Int, other: Int) {
   if not @is_cut(one, other) { @cuts.add((one, other)) }
   @perform(:cut(ProcessId(one), ProcessId(other)))
@@ -117,10 +147,16 @@ fn Trial.heal_link(edit self) {
   @perform(:heal(ProcessId(other), ProcessId(one)))
 }
 
-// Deadlocks only grow, so a verdict lies between the truth at its start and the truth now.
+// Deadlocks only grow until the next abort, so a verdict lies between the truth at its start and
+// the truth now. After that abort, it has to stay as it was.
 fn Trial.check_verdicts(self) {
   stuck_now = model.deadlocked(@waits)
   for at, outcome in @simulation.outcomes() {
+    if @before_abort.get(at) is some(earlier) {
+      expect outcome == earlier
+      continue
+    }
+
     :verdict(verdict) = outcome.conclusion else continue
     named = as_stuck(verdict)
     for id, found in named {
@@ -193,10 +229,15 @@ fn Trial.waits_without_transit(self) -> List<Wait> {
 // What a history came to, so that a test can tell that it has tried each of these.
 type Ending = deadlock | no_deadlock | stalled | several_cuts | grant_behind_cut_matters
 
-fn play_history(process_count: Size, step_count: Int, conditions: Conditions) -> Set<Ending> {
+fn play_history(
+  process_count: Size,
+  step_count: Int,
+  conditions: Conditions,
+  has_aborts: Bool,
+) -> Set<Ending> {
   var trial = Trial(process_count, conditions), endings = Set<Ending>()
   for _ in 0..step_count {
-    trial.take_random_step()
+    trial.take_random_step(has_aborts)
     trial.check_verdicts()
   }
 
@@ -236,10 +277,11 @@ fn play_history(process_count: Size, step_count: Int, conditions: Conditions) ->
 test "verdicts match the model while requests, grants, faults and investigations overlap" {
   process_count = each(2, 3, 5, 9)
   (loss, repeat) = each((0, 0), (0, 100), (25, 25), (60, 10))
+  has_aborts = each(false, true)
   var endings = Set<Ending>()
   for seed in 0..120 {
     conditions = Conditions { seed: seed + 1000 * (loss + repeat), loss, repeat }
-    endings.add_all(play_history(process_count, seed, conditions))
+    endings.add_all(play_history(process_count, seed, conditions, has_aborts))
   }
 
   expect endings == Set.of(Ending.all)
@@ -255,7 +297,9 @@ test "and so they do from any seed" (
   loss: Loss,
   repeat: Percent,
 ) {
-  _ = play_history(cast, steps, Conditions { seed, loss, repeat })
+  for has_aborts in [false, true] {
+    _ = play_history(cast, steps, Conditions { seed, loss, repeat }, has_aborts)
+  }
 }
 
 fn refusal(text: Str) -> Text? {
@@ -281,4 +325,18 @@ test "a grant keeps its own errors, and the first line that's refused is the one
   expect refusal("request a 1 of b\ngrant c to a\ninvestigate c") == "2: a hasn't asked c"
   expect refusal("request a 1 of b\ninvestigate c\ngrant c to a") == "2: no request names c"
   expect refusal("cut a b\nrequest a 1 of b\nheal a B\ngrant b to a") == "3: no request names B"
+}
+
+test "an abort waits for verdicts, even for a running process, but its name is checked first" {
+  stalled = "request a 1 of b\ncut a b\ninvestigate b\ninvestigate a\ninvestigate\n"
+  expect refusal("{stalled}abort b") == "6: the investigation on line 4 can't finish"
+  expect refusal("{stalled}abort c") == "6: no request names c"
+  expect refusal("{stalled}abort a\nabort c") == "6: the investigation on line 4 can't finish"
+  expect refusal("{stalled}heal a b\nabort a") is none
+}
+
+test "an abandoned request can be granted, once it has arrived" {
+  expect refusal("request a 1 of b\nabort a\ngrant b to a") is none
+  expect refusal("cut a b\nrequest a 1 of b\nabort a\ngrant b to a")
+    == "4: a's request can't reach b"
 }
