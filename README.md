@@ -76,6 +76,7 @@ the number of waits.
 | `wait` | Time passes until nothing more can be delivered, as it does when the script ends. |
 | `cut a b`, `heal a b` | Every packet that's sent between a and b is lost, until the link heals. |
 | `abort a` | a gives up its request, if it's blocked, and is running again. |
+| `resolve a`, `resolve` | Investigates, waits as `abort` does and for its own verdict too, and then aborts its victims, all at once. |
 
 `#` begins a comment. Lines take no time, so an investigation overlaps the lines after it unless you
 `wait`. But a blocked process can't request or grant, and a helper can't grant a request before it
@@ -88,8 +89,12 @@ can, the error gives the earliest:
 
     anytwo: line 7: the investigation on line 6 can't finish
 
+A `resolve` is always explained, and ends with `aborted: web` in place of the way out. With no
+deadlock, nobody is aborted. The others still need real grants to proceed. It counts as an
+investigation, so a deadlock that it has ended still makes the command exit with 1.
+
 A process exists if some `request` line names it, earlier or later, as the waiter or as a helper.
-Any other name in an `investigate`, `cut`, `heal` or `abort` line is an error:
+Any other name in an `investigate`, `cut`, `heal`, `abort` or `resolve` line is an error:
 
     anytwo: line 3: no request names A
 

@@ -6,8 +6,8 @@ import ./simulation
 
 const names: List<Text> = ["web", "Web", "db", "db2", "everyone", "of", "1"]
 
-// Nobody requests twice, so only a name can be at fault.
-fn draw_lines(edit rng: Rng) -> List<Text> {
+// Nobody requests twice, and no script has both cuts and aborts, so only a name can be at fault.
+fn draw_lines(edit rng: Rng, has_aborts: Bool) -> List<Text> {
   var lines = List<Text>()
   for waiter in rng.sample(names, rng.below(5)) {
     helper_count = rng.between(1, 3)
@@ -17,6 +17,8 @@ fn draw_lines(edit rng: Rng) -> List<Text> {
   for _ in 0..rng.below(5) {
     pair = rng.sample(names, 2)
     lines.push(match rng.below(6) {
+      1 if has_aborts => "resolve {pair[0]}"
+      2 if has_aborts => "abort {pair[0]}"
       0 | 1 => "investigate {pair[0]}"
       2 => "cut {pair[0]} {pair[1]}"
       3 => "heal {pair[0]} {pair[1]}"
@@ -56,9 +58,10 @@ fn error_of(lines: [Text]) -> ScriptError? {
 }
 
 test "a script is refused just when it uses a name that no request has, at the first of those" {
+  has_aborts = each(false, true)
   var rng = random.new(1), refused_count = 0
   for _ in 0..3000 {
-    lines = draw_lines(edit rng)
+    lines = draw_lines(edit rng, has_aborts)
     error = error_of(lines)
     expect (lines, error) == (lines, expected_error(lines))
     if error is not none { refused_count += 1 }

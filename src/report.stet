@@ -17,12 +17,14 @@ pub fn describe(outcome: Outcome, script: Script, should_explain: Bool) -> Text 
       var text = "{title}: {verdict.size.with_noun("process", "processes")} deadlocked\n"
       for id in verdict.keys().sorted() {
         text.add("  {script.name(id)} {describe_finding(verdict[id])}\n")
-        if should_explain {
+        if should_explain or outcome.resolution is not none {
           text.add("    from {list_names(verdict[id].lost, script)}\n")
         }
       }
 
-      if should_explain {
+      if outcome.resolution is some(resolution) {
+        text.add(describe_explanation(resolution, "aborted:", script))
+      } else if should_explain {
         text.add(describe_explanation(Explanation(verdict), "way out: abort", script))
       }
 

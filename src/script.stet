@@ -11,14 +11,15 @@ pub type Action =
   | cut(ProcessId, ProcessId)
   | heal(ProcessId, ProcessId)
   | abort(ProcessId)
+  | resolve(initiator: ProcessId?)  // Investigates, and then aborts the victims.
 
 // The processes that some request has to name too, or they're taken for typos. A grant is left out,
 // since it's refused unless its own waiter has asked its helper.
 pub fn Action.subjects(self) -> List<ProcessId> {
   match self {
-    :investigate(some(id)) | :abort(id) => [id]
+    :investigate(some(id)) | :resolve(some(id)) | :abort(id) => [id]
     :cut(one, other) | :heal(one, other) => [one, other]
-    :investigate(none) | :request(_, _, _) | :grant(_, _, _) | :wait(_) => []
+    :investigate(none) | :resolve(none) | :request(_, _, _) | :grant(_, _, _) | :wait(_) => []
   }
 }
 
@@ -61,6 +62,7 @@ table Keyword | form: Str {
   cut         | "cut PROCESS PROCESS"
   heal        | "heal PROCESS PROCESS"
   abort       | "abort PROCESS"
+  resolve     | "resolve [PROCESS]"
 }
 
 // A script that has no investigation is read as if it had one more line, `investigate`.
@@ -82,7 +84,7 @@ pub fn parse(text: Str) -> Script {
     steps.push(Step { line_number, action })
   }
 
-  if not steps.any(step => step.action is :investigate(_)) {
+  if not steps.any(step => step.action is :investigate(_) | :resolve(_)) {
     steps.push(Step { line_number: lines.size + 1, action: :investigate(none) })
   }
 
@@ -120,6 +122,8 @@ fn parse_action(first: Str, rest: [Str], edit names: Set<Text>) -> Action {
     (:cut, [one, other]) => :cut(identify(one, edit names), identify(other, edit names))
     (:heal, [one, other]) => :heal(identify(one, edit names), identify(other, edit names))
     (:abort, [victim]) => :abort(identify(victim, edit names))
+    (:resolve, []) => :resolve(none)
+    (:resolve, [initiator]) => :resolve(identify(initiator, edit names))
     else => fail Mistake { message: "expected {keyword.form}" }
   }
 }

@@ -13,10 +13,12 @@ test "each kind of line is read, around comments and blank lines" {
     cut web café
     heal café web
     abort db-1
+    resolve
+    resolve café
     """)
 
   expect script.names.keys() == ["web", "db-1", "café"] and script.name(b) == "db-1"
-  expect script.steps.map(step => step.line_number) == [2, 4, 5, 6, 7, 8, 9, 10, 11]
+  expect script.steps.map(step => step.line_number) == [2, 4, 5, 6, 7, 8, 9, 10, 11, 12, 13]
   expect script.steps.map(step => step.action) == [
     :request(a, 1, Set.of([b, c])),
     :grant(b, a, 0),
@@ -27,6 +29,8 @@ test "each kind of line is read, around comments and blank lines" {
     :cut(a, c),
     :heal(c, a),
     :abort(b),
+    :resolve(none),
+    :resolve(c),
   ]
 }
 
@@ -39,7 +43,7 @@ expect parse("wait\n\nwait a bit") fails ScriptError { line_number: 3, .. }
 expect complaint("request of 1 of to wait") is none
 
 expect complaint("ask a")
-  == `"ask" isn't one of request, grant, investigate, wait, cut, heal, abort`
+  == `"ask" isn't one of request, grant, investigate, wait, cut, heal, abort, resolve`
 
 expect complaint("request a 1 of") == "expected request WAITER COUNT of HELPER..."
 expect complaint("grant a b") == "expected grant HELPER to WAITER [delay TICKS]"
@@ -47,6 +51,7 @@ expect complaint("request a 2 of b b") == "b is listed twice, but a helper count
 expect complaint("request a 1 of b, c") == `"b," isn't a name: use letters, digits, _, - and .`
 expect complaint("abort") == "expected abort PROCESS"
 expect complaint("abort a b") == "expected abort PROCESS"
+expect complaint("resolve a b") == "expected resolve [PROCESS]"
 expect complaint("cut a a") == "a link joins two different processes"
 
 test "numbers are checked" {

@@ -1,4 +1,5 @@
 // Plays a script on a node for each process, joined by the simulated network.
+import ./explanation { Explanation }
 import ./network { Conditions, Link, Network, Ticks, Time, TraceEntry }
 import ./node { InvestigationId, Node, Packet }
 import ./participant { Verdict }
@@ -7,8 +8,12 @@ import ./script { Script, ScriptError, Step }
 
 pub type Conclusion = verdict(Verdict) | no_verdict(unheard_from: Set<ProcessId>, cuts: Set<Link>)
 
-// The initiator is none if the investigation covers every process.
-pub data Outcome { line_number: Size, initiator: ProcessId?, conclusion: Conclusion }
+pub data Outcome {
+  line_number: Size,
+  initiator: ProcessId?,  // This is none if the investigation covers every process.
+  conclusion: Conclusion,
+  resolution: Explanation?,  // Only a `resolve` has one, and its victims were aborted.
+}
 
 pub data Run { outcomes: List<Outcome>, trace: List<TraceEntry> }
 
@@ -18,7 +23,7 @@ pub fn run(script: Script, conditions: Conditions) -> Run {
   claim if succeeds {
     every step in script.steps {
       match step.action {
-        :investigate(some(id)) | :abort(id) => script.is_requested(id)
+        :investigate(some(id)) | :resolve(some(id)) | :abort(id) => script.is_requested(id)
         :cut(one, other) | :heal(one, other) =>
           script.is_requested(one) and script.is_requested(other)
         else => true
@@ -69,6 +74,7 @@ type Simulation {
   latest_requests: Map<(ProcessId, ProcessId), RequestNumber> = Map(),
   line_numbers: Map<InvestigationId, Size> = Map(),
   finished_count: Size = 0,  // The first so many investigations are known to have their verdicts.
+  resolutions: Map<InvestigationId, Explanation> = Map(),
 }
 
 fn Simulation.new(process_count: Size, conditions: Conditions) -> Simulation {
@@ -91,11 +97,12 @@ fn Simulation.perform(edit self, step: Step) {
   match step.action {
     :request(waiter, needed, helpers) => @request(waiter, needed, helpers)
     :grant(helper, waiter, delay) => @grant(helper, waiter, delay)
-    :investigate(initiator) => @investigate(initiator else @monitor, step.line_number)
+    :investigate(initiator) => { _ = @investigate(initiator else @monitor, step.line_number) }
     :wait(ticks) => @wait(ticks)
     :cut(one, other) => @network.cut(one, other)
     :heal(one, other) => @network.heal(one, other)
     :abort(victim) => @abort([victim])
+    :resolve(initiator) => @resolve(initiator else @monitor, step.line_number)
   }
 }
 
@@ -118,10 +125,19 @@ fn Simulation.grant(edit self, helper: ProcessId, waiter: ProcessId, delay: Tick
   @send(packets, delay)
 }
 
-fn Simulation.investigate(edit self, initiator: ProcessId, line_number: Size) {
+fn Simulation.investigate(edit self, initiator: ProcessId, line_number: Size) -> InvestigationId {
   (investigation, packets) = @node(initiator).investigate()
   @line_numbers[investigation] = line_number
   @send(packets)
+  investigation
+}
+
+fn Simulation.resolve(edit self, initiator: ProcessId, line_number: Size) {
+  investigation = @investigate(initiator, line_number)
+  @wait_for_verdicts()
+  resolution = Explanation(@verdict(investigation) else panic("every verdict is in"))
+  @abort(resolution.victims)
+  @resolutions[investigation] = resolution
 }
 
 fn Simulation.abort(edit self, victims: [ProcessId]) {
@@ -143,7 +159,7 @@ fn Simulation.wait_until_running(edit self, id: ProcessId) {
 fn Simulation.wait_for_verdicts(edit self) {
   while @finished_count < @line_numbers.size {
     investigation = @line_numbers.key_at(@finished_count)
-    if @node(investigation.initiator).verdict(investigation) is not none {
+    if @verdict(investigation) is not none {
       @finished_count += 1
     } else if not @advance() {
       fail Refusal.stalled(@line_numbers[investigation])
@@ -167,6 +183,11 @@ fn Simulation.advance(edit self, deadline: Time? = none) -> Bool {
 
 fn Simulation.send(edit self, packets: [Packet], delay: Ticks = 0) {
   for packet in packets { @network.send(packet, delay) }
+}
+
+fn Simulation.verdict(self, investigation: InvestigationId) -> Verdict? {
+  verdict = try @node(investigation.initiator).verdict(investigation)
+  verdict.filter((id, _) => id != @monitor)
 }
 
 // The cut links that hold up each investigation, once nothing more can be delivered. If a probe is
@@ -194,13 +215,17 @@ fn Simulation.outcomes(self) -> List<Outcome> {
   holdups = @holdups()
   @line_numbers.map((investigation, line_number) => {
     initiator = @node(investigation.initiator)
-    conclusion: Conclusion = match initiator.verdict(investigation) {
-      some(verdict) => :verdict(verdict.filter((id, _) => id != @monitor))
+    conclusion: Conclusion = match @verdict(investigation) {
+      some(verdict) => :verdict(verdict)
       none =>
         :no_verdict(initiator.unheard_from(investigation), holdups.get(investigation) else Set())
     }
 
-    is_monitor = initiator.id == @monitor
-    Outcome { line_number, initiator: if is_monitor { none } else { initiator.id }, conclusion }
+    Outcome {
+      line_number,
+      initiator: if initiator.id == @monitor { none } else { initiator.id },
+      conclusion,
+      resolution: @resolutions.get(investigation),
+    }
   })
 }

@@ -1,5 +1,5 @@
 import random { Rng }
-import ./cast { as_stuck }
+import ./cast { as_numbers, as_stuck }
 import ./model { Stuck, Wait }
 import ./network { Percent }
 import ./node { Message }
@@ -58,14 +58,15 @@ fn Trial.attempt(edit self, action: Action) -> Bool {
 
 fn Trial.take_random_step(edit self, has_aborts: Bool) {
   actor = @rng.below(@waits.size)
-  match @rng.below(if has_aborts { 16 } else { 14 }) {
+  match @rng.below(if has_aborts { 17 } else { 14 }) {
     0..=2 => @request(actor)
     3..=7 => @grant(actor)
     8 => @investigate(if @rng.chance(0.2) { none } else { ProcessId(actor) })
     9 => @cut_link(actor, @rng.below(@waits.size))
     10 | 11 => @heal_link()
     12 | 13 => @perform(:wait(@rng.below(25)))
-    else => @abort(actor)
+    14 | 15 => @abort(actor)
+    else => @resolve(if @rng.chance(0.3) { none } else { ProcessId(actor) })
   }
 }
 
@@ -112,6 +113,20 @@ fn Trial.investigate(edit self, initiator: ProcessId?) {
 
 fn Trial.abort(edit self, victim: Int) {
   if @attempt_after_verdicts(:abort(ProcessId(victim)), @simulation) { @waits[victim] = Wait {} }
+}
+
+fn Trial.resolve(edit self, initiator: ProcessId?) {
+  @stuck_at_start.push(model.deadlocked(@waits))
+  var twin = copy @simulation
+  twin.perform(Step { line_number: twin.line_numbers.size, action: :investigate(initiator) })
+  if not @attempt_after_verdicts(:resolve(initiator), twin) { return }
+
+  outcome = @before_abort[@before_abort.size - 1]
+  :verdict(verdict) = outcome.conclusion else panic("no verdict")
+  named = as_stuck(verdict)
+  victims = as_numbers(outcome.resolution?.victims else panic("no resolution"))
+  expect victims == model.victims(@waits, named) and model.frees_all(@waits, named, victims)
+  for victim in victims { @waits[victim] = Wait {} }
 }
 
 // The action has to wait just as long as `twin` takes to give every verdict. Returns false if it's
@@ -339,4 +354,20 @@ test "an abandoned request can be granted, once it has arrived" {
   expect refusal("request a 1 of b\nabort a\ngrant b to a") is none
   expect refusal("cut a b\nrequest a 1 of b\nabort a\ngrant b to a")
     == "4: a's request can't reach b"
+}
+
+test "a resolve waits for earlier verdicts and for its own" {
+  cut = "request a 1 of b\ncut a b\n"
+  expect refusal("{cut}resolve a") == "3: the investigation on line 3 can't finish"
+  expect refusal("{cut}investigate a\nresolve {each("", "a", "b")}")
+    == "4: the investigation on line 3 can't finish"
+  expect refusal("{cut}investigate a\nresolve c") == "4: no request names c"
+  expect refusal("{cut}resolve b") is none
+}
+
+test "those that a resolve spares still need real grants" {
+  resolved = "request a 1 of b\nrequest b 1 of a\nresolve\n"
+  expect refusal("{resolved}request a 1 of b")
+    == "4: a is still waiting for grants, so it can't request or grant"
+  expect refusal("{resolved}grant b to a\nrequest a 1 of b") is none
 }

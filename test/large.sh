@@ -57,7 +57,7 @@ check 1 20001
 
 # Takes the number of cores and of victims to expect in the last output.
 check_way_out() {
-  found=$(awk -F, '/^  core:/ { cores++ } /^  way out:/ { victims += NF }
+  found=$(awk -F, '/^  core:/ { cores++ } /^  (way out|aborted):/ { victims += NF }
     END { print cores + 0, victims + 0 }' out)
   if [ "$found" != "$1 $2" ]; then
     echo "expected $1 cores and $2 victims, but got $found"
@@ -80,3 +80,12 @@ awk 'BEGIN {
 }' > script
 check 1 20000 --explain
 check_way_out 10000 10000
+
+# 20,000 deadlocks, each resolved as it forms, so that none is left at the end.
+awk 'BEGIN {
+  for (i = 0; i < 20000; i++)
+    printf "request p%d 1 of q%d\nrequest q%d 1 of p%d\nresolve p%d\n", i, i, i, i, i
+  print "investigate"
+}' > script
+check 1 40000
+check_way_out 20000 20000
