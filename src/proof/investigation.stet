@@ -198,6 +198,13 @@ pub spec fn is_right(views: Views, named: [ProcessId], id: ProcessId, finding: F
     and finding.asked == views[id].request.asked
     and finding.lost.size == owed_by(views, named, id)
     and finding.asked - finding.lost.size < finding.needed
+    and finding.lost.all_distinct(helper => helper)
+    and every helper: ProcessId {
+      finding.lost.has(helper)
+        == (views[id].request.pending.has(helper)
+          and named.has(helper)
+          and not is_granted(views, helper, id))
+    }
 }
 
 // This has no claims of its own, so that lemmas can compare it before and after a delivery.

@@ -105,6 +105,7 @@ spec fn tally_step(was: Participant, signal: Signal, now: Participant) -> Bool {
     and after.request.needed == before.request.needed
     and after.request.asked == before.request.asked
     and after.request.pending.size == before.request.pending.size - Int(counted is not none)
+    and (counted is not none or identical(after.request, before.request))
     and (every id: ProcessId {
       after.request.pending.has(id) == (before.request.pending.has(id) and counted != id)
     })
