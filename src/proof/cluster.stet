@@ -1,5 +1,6 @@
-// The program's own nodes, on the worst possible network. Their processes request and grant as they
-// like, and any packet that was ever sent can be delivered next, any number of times or never.
+// The program's own nodes, on the worst possible network. Their processes request, grant and abort
+// as they like, and any packet that was ever sent can be delivered next, any number of times or
+// never.
 //
 // The command doesn't use this module. It's here for its claims.
 import ../node { Body, InvestigationId, Message, Node, Packet, keeps_resending }
@@ -15,6 +16,7 @@ part node_step
 pub type Move =
   | ask(needed: Size, helpers: Set<ProcessId>)
   | grant(waiter: ProcessId, number: RequestNumber)
+  | abort
   | investigate
   | receive(Packet)
 
@@ -54,13 +56,18 @@ spec fn is_new(node: Node, id: ProcessId) -> Bool {
 
 pub fn Cluster.perform(edit self, id: ProcessId, move: Move) {
   proved require @state.allows(id, move)
-  claim is_step(old @state, id, move, @state) and is_move(old @state.views, id, @state.views)
-
+  claim is_step(old @state, id, move, @state)
+  claim move is :abort or is_move(old @state.views, id, @state.views)
   claim is_faithful_step(old @state, id, move, @state)
 
-  // Whatever anyone does, a deadlocked process stays blocked.
+  // No grant for an earlier request counts for a new one, even if the earlier one was abandoned.
+  claim if move is :ask(_, _) {
+    every helper: ProcessId { not is_granted(@state.views, helper, id) }
+  }
+
+  // Whatever anyone does, short of an abort, a deadlocked process stays blocked.
   claim every group: List<ProcessId> {
-    if is_deadlock(old @state.views, group) {
+    if move is not :abort and is_deadlock(old @state.views, group) {
       is_deadlock(@state.views, group)
         and every member in group { is_blocked(@state.views[member]) }
     }
@@ -71,7 +78,9 @@ pub fn Cluster.perform(edit self, id: ProcessId, move: Move) {
   proof step_is_a_move(before, id, move, @state)
   proof messages_are_kept(before, id, move, @state)
   proof records_are_kept(before, id, move, @state)
-  proof moves.no_move_ends_a_deadlock(before.views, id, @state.views)
+  if move is not :abort {
+    proof moves.no_move_ends_a_deadlock(before.views, id, @state.views)
+  }
 }
 
 // What the views count as granted is just what has been sent, whether or not it has arrived.
@@ -180,7 +189,7 @@ fn State.perform(edit self, id: ProcessId, move: Move) {
 proof fn step_is_a_move(before: State, id: ProcessId, move: Move, after: State) {
   require is_step(before, id, move, after), views_are_current(before), messages_hold(before)
   claim views_are_current(after)
-  claim is_move(before.views, id, after.views)
+  claim move is :abort or is_move(before.views, id, after.views)
 }
 
 proof fn messages_are_kept(before: State, id: ProcessId, move: Move, after: State) {

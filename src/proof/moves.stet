@@ -1,5 +1,5 @@
-// What running processes can do to their views, and why none of it gets them out of a deadlock.
-// This calls none of the program.
+// What running processes can do to their views short of an abort, and why none of it gets them out
+// of a deadlock. This calls none of the program.
 import ../process { View }
 import ../request { ProcessId }
 import ./deadlock { Views, is_deadlock, is_granted, is_short, is_update, owed_by, pending }

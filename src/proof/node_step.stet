@@ -41,6 +41,10 @@ fn act(edit node: Node, move: Move) -> List<Packet> {
   match move {
     :ask(needed, helpers) => node.ask(needed, helpers)
     :grant(waiter, number) => node.grant(waiter, number)
+    :abort => {
+      node.abort()
+      []
+    }
     :investigate => investigate(edit node)
     :receive(packet) => receive(edit node, packet)
   }
@@ -123,6 +127,9 @@ spec fn view_step(was: View, move: Move, now: View) -> Bool {
           was.granted.get(other) == latest or (other == waiter and latest == number)
         }
       }
+    :abort => not is_blocked(now)
+      and identical(now.granted, was.granted)
+      and now.request.number == was.request.number
     :investigate => identical(now, was)
     :receive(_) => has_only_waited(was, now) and every helper in was.request.pending {
       is_granting = is_blocked(was)

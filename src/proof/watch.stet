@@ -1,5 +1,6 @@
 // One investigation among running nodes, from the moment that it begins. Requests, grants and other
-// investigations go on around it, in any order.
+// investigations go on around it, in any order. Anyone may have been aborted before, and the
+// watch lasts until the next abort.
 //
 // Its twin is an `Investigation`, which is given the same signals and is proved to stay just like
 // it. So what's proved of that one's verdict holds of the nodes' too.
@@ -54,7 +55,7 @@ pub fn Watch.new(take cluster: Cluster, initiator: ProcessId) -> Watch {
 }
 
 pub fn Watch.perform(edit self, mover: ProcessId, move: Move) {
-  proved require @cluster.state.allows(mover, move)
+  proved require @cluster.state.allows(mover, move), move is not :abort
   claim is_step(old @cluster.state, mover, move, @cluster.state)
   claim @id == old @id and identical(@at_start, old @at_start)
 

@@ -20,3 +20,16 @@ test "a circle that closes before the probes arrive is named, beside another inv
   watch.settle()
   expect watch.verdict()?.keys().sorted() == [a, b]
 }
+
+test "a grant from before an abort doesn't hide a deadlock" {
+  var cluster = Cluster(Set.of([a, b]))
+  cluster.perform(a, :ask(1, Set.of([b])))
+  cluster.perform(b, :receive(:message(Message { from: a, to: b, body: :request(1) })))
+  cluster.perform(b, :grant(a, 1))
+  cluster.perform(a, :abort)
+  cluster.perform(a, :ask(1, Set.of([b])))
+  cluster.perform(b, :ask(1, Set.of([a])))
+  var watch = Watch(cluster, a)
+  watch.settle()
+  expect watch.verdict()?.keys().sorted() == [a, b]
+}
