@@ -2,7 +2,8 @@
 
 A deadlock detector for processes that need only some of the replies that they asked for, where a
 circle of waits may be harmless. It plays a script on simulated nodes, over a network that can lose,
-repeat and reorder packets, and names the deadlocked processes.
+repeat and reorder packets, and names the deadlocked processes. It can also say who causes a
+deadlock and whom to abort, and try that recovery.
 
     $ stet build -o tmp/anytwo
     $ cat examples/harmless-circle.txt
@@ -121,21 +122,23 @@ helper, and 500 MB if it has three.
 
 The rules that a node follows are in src/node.stet, which builds on process.stet (real grants),
 tally.stet (pretend grants) and participant.stet (replies to probes). None of those knows that the
-network is simulated.
+network is simulated. src/explanation.stet finds the cores and the victims from a verdict.
 
 ## What's proved
 
 These hold for any number of the program's own nodes, whose processes go on requesting and granting
-while any number of investigations run, however packets are lost, repeated or reordered. The claims
-on a verdict are in src/proof/watch.stet, and src/proof/deadlock.stet defines deadlock.
+while any number of investigations run, however packets are lost, repeated or reordered. Anyone may
+have been aborted earlier, and they hold from an investigation's start until the next abort. The
+claims on a verdict are in src/proof/watch.stet, and src/proof/deadlock.stet defines deadlock.
 
 - **Nobody is named wrongly.** A process that could gather enough grants is never named. Each named
-  process is deadlocked, and stays blocked whatever anyone does next. The replies that are said to
-  never come are just those that only named processes could still send.
+  process is deadlocked, and stays blocked until the next abort. The replies that are said to never
+  come are just those that only named processes could still send, and its report lists each once.
 - **Nobody within reach is missed.** A verdict names each process that it reached and that was
   deadlocked when it began, and counts every reply that could never come then. It has reached its
   initiator, and every helper that a process was waiting for when the first probe came to it.
-- **A grant counts from the moment that it's sent,** and only for the request that it answers. Each
+- **A grant counts from the moment that it's sent,** and only for the request that it answers. So one
+  for an abandoned request never counts for a later one, and an abort takes back no grant. Each
   helper counts once. A pretend grant leaves the real process alone.
 - **Investigations don't share tallies.** Each starts afresh from the view that a process has when
   it's first reached, and keeps that view. A packet changes no investigation but the one it names.
@@ -149,12 +152,22 @@ on a verdict are in src/proof/watch.stet, and src/proof/deadlock.stet defines de
   hasn't. Finding those probes and listing their cut links is only tested.
 
 It's also proved, in src/simulation.stet, that a script gets no answer unless some request names
-each process that it investigates, cuts or heals.
+each process that it investigates, cuts, heals, aborts or resolves.
+
+src/explanation.stet proves this of the deadlock that a verdict describes: **aborting the victims
+leaves none of the named processes deadlocked, and no victim could have been spared.** Each victim
+is in one of the listed cores. The first of those rests on a check that's made on every call, that
+aborting every member of every core would be enough. It's proved too that a group of named processes
+is deadlocked by the verdict's account just when it really is.
 
 ### Where the proofs stop
 
 - They're about the nodes, and suppose that the network delivers only packets that were sent, each
   to its recipient. That the simulator does so, and really resends when a node says to, is tested.
+- They suppose that nobody is aborted during an investigation. That `abort` and `resolve` wait for
+  every verdict, and no longer, is tested.
+- A way out takes everyone who isn't named to be able to proceed, so it doesn't allow for a request
+  that the investigation didn't see.
 - A deadlock that forms after an investigation began may be missed by it, and so may a reply that's
   lost only because of that deadlock.
 - Losses can change a verdict while processes are still requesting and granting, since they change
@@ -166,7 +179,10 @@ each process that it investigates, cuts or heals.
 
 - The simulator: its network, timers, cuts and monitor, and how it plays a script on the nodes.
   Random histories are compared with a plain model after every step. They cut several links at once,
-  send grants over them, and often end with links still cut.
+  send grants over them, abort and resolve, and often end with links still cut.
+- That the listed cores are the right ones, that victims are spared in the order given above, and
+  that a `resolve` aborts just those. A plain model checks the first two on every way that four
+  processes can wait for each other, and on drawn deadlocks of up to 24.
 - Who is listed as owing a reply when there's no verdict, and which cut links are listed. Those are
   compared with the packets that the network carried.
 - Reading scripts, the printed output, including how many replies short a process is, and the exit

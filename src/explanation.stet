@@ -2,7 +2,7 @@
 // from the reports.
 import graph
 import ./participant { Verdict }
-import ./rehearsal { Rehearsal }
+import ./rehearsal { Rehearsal, is_knot, the_stuck_are_a_knot, undoing_restores }
 import ./request { ProcessId }
 import ./tally { Finding }
 
@@ -10,12 +10,42 @@ import ./tally { Finding }
 pub data Explanation { cores: List<List<ProcessId>>, victims: List<ProcessId> }
 
 pub fn Explanation.new(verdict: Verdict) -> Explanation {
+  claim are_enough(verdict, result.victims)
+  claim every victim in result.victims { is_needed(verdict, result.victims, victim) }
+
+  // A process outside every core is never a victim.
+  claim every victim in result.victims {
+    any core in result.cores { core.has(victim) }
+  }
+
   groups = find_groups(verdict)
   isolated = isolate(verdict, groups)
   cores = groups.filter(group => group.any(id => isolated.is_stuck(id)))
   members = cores.flat_map(core => copy core)
+  prove every id in members {
+    any core in cores { core.has(id) }
+  }
+
   victims = choose_victims(verdict, members.sorted_by(id => (isolated.waiter_count(id), id)))
   Explanation { cores, victims: victims.sorted() }
+}
+
+// Aborting the victims leaves nobody deadlocked, since every knot has one of them.
+pub spec fn are_enough(verdict: Verdict, victims: [ProcessId]) -> Bool {
+  every group: List<ProcessId> {
+    if is_knot(verdict, group) {
+      group.is_empty() or any id in group { victims.has(id) }
+    }
+  }
+}
+
+// This victim couldn't have been spared, since it's in a knot that has no other.
+pub spec fn is_needed(verdict: Verdict, victims: [ProcessId], victim: ProcessId) -> Bool {
+  any group: List<ProcessId> { is_knot(verdict, group) and has_only(group, victims, victim) }
+}
+
+pub spec fn has_only(group: [ProcessId], victims: [ProcessId], victim: ProcessId) -> Bool {
+  group.has(victim) and every id in group { id == victim or not victims.has(id) }
 }
 
 // The largest sets of processes that all reach one another through their lost helpers.
@@ -44,7 +74,16 @@ fn isolate(verdict: Verdict, groups: [List<ProcessId>]) -> Rehearsal {
 
 // Spares each candidate in turn, if aborting the rest of them would still free everyone.
 fn choose_victims(verdict: Verdict, candidates: [ProcessId]) -> List<ProcessId> {
+  require verdict.all((_, finding) => finding.shortfall() > 0)
+  claim are_enough(verdict, result)
+  claim every victim in result {
+    candidates.has(victim) and is_needed(verdict, result, victim)
+  }
+
   var rehearsal = Rehearsal(verdict)
+  var with_all = copy rehearsal
+  _ = with_all.abort(candidates)
+  if verdict.any((id, _) => with_all.is_stuck(id)) { panic("a deadlock has no core") }
   narrow(edit rehearsal, [], candidates)
 }
 
@@ -56,7 +95,25 @@ fn narrow(
   aborted: [ProcessId],
   candidates: [ProcessId],
 ) -> List<ProcessId> {
+  proved require rehearsal.is_settled()
+  claim rehearsal.is_like(old rehearsal)
+
+  // A knot that has one of the candidates has one of the victims.
+  claim every group: List<ProcessId> {
+    if (old rehearsal).spares(aborted, group) and (every id in group { not result.has(id) }) {
+      every id in group { not candidates.has(id) }
+    }
+  }
+
+  claim every victim in result { candidates.has(victim) }
+  claim every victim in result {
+    any group: List<ProcessId> {
+      (old rehearsal).spares(aborted, group) and has_only(group, result, victim)
+    }
+  }
+
   freed = rehearsal.abort(aborted)
+  proof the_stuck_are_a_knot(rehearsal)
   var victims = candidates.filter(id => rehearsal.is_stuck(id))
   if victims.size > 1 {
     half = victims.size / 2
@@ -65,6 +122,8 @@ fn narrow(
     victims = earlier + later
   }
 
+  spec narrowed = rehearsal
   rehearsal.undo(freed)
+  proof undoing_restores(freed, old rehearsal, narrowed, rehearsal)
   victims
 }

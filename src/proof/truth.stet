@@ -144,3 +144,47 @@ proof fn verdict_misses_nothing(
     helper => named.keys().has(helper) and not is_granted(world.views, helper, id),
   )
 }
+
+spec fn knots_are_deadlocks(views: Views, named: Verdict) -> Bool {
+  every group: List<ProcessId> {
+    is_knot(named, group) == (is_deadlock(views, group) and every id in group { named.has(id) })
+  }
+}
+
+proof fn findings_show_every_deadlock(views: Views, named: Verdict) {
+  require every id, finding in named { is_right(views, named.keys(), id, finding) }
+  claim knots_are_deadlocks(views, named)
+
+  prove every group: List<ProcessId> {
+    every id in group {
+      if every member in group { named.has(member) } {
+        named[id].lost.count(helper => group.has(helper)) == owed_by(views, group, id)
+      }
+    }
+  } by {
+    finding_shows_what_is_owed(views, named, group, id)
+  }
+}
+
+proof fn finding_shows_what_is_owed(
+  views: Views,
+  named: Verdict,
+  group: [ProcessId],
+  id: ProcessId,
+) {
+  require named.has(id), is_right(views, named.keys(), id, named[id])
+  require every member in group { named.has(member) }
+  claim named[id].lost.count(helper => group.has(helper)) == owed_by(views, group, id)
+
+  listed = named[id].lost.filter(helper => group.has(helper))
+  owed =
+    pending(views, id).filter(helper => group.has(helper) and not is_granted(views, helper, id))
+
+  // The two lists have the same members, with no repeats, so they're the same size.
+  prove every helper in owed { views[id].request.pending.has(helper) }
+  prove every helper in owed { named.keys().has(helper) }
+  prove every helper in owed { named[id].lost.has(helper) }
+  prove every helper: ProcessId { listed.has(helper) == owed.has(helper) }
+  pigeonhole(listed, helper => helper, owed)
+  pigeonhole(owed, helper => helper, listed)
+}

@@ -8,6 +8,7 @@
 // The command doesn't use this module. It's here for the claims on `Watch.verdict`.
 import ../node { InvestigationId, Message }
 import ../participant { Signal, Verdict }
+import ../rehearsal { is_knot }
 import ../request { ProcessId }
 import ../tally { Probe }
 import ./cluster {
@@ -118,6 +119,9 @@ pub fn Watch.verdict(self) -> Verdict? {
       and every id, finding in named { is_right(@cluster.state.views, named.keys(), id, finding) }
   }
 
+  // Among the named processes, the knots that victims are chosen to break are just the deadlocks.
+  claim if result is some(named) { knots_are_deadlocks(@cluster.state.views, named) }
+
   // It names each process that it reached and that was deadlocked when it began, and counts every
   // reply that could never come then.
   claim every group: List<ProcessId> {
@@ -147,6 +151,7 @@ pub fn Watch.verdict(self) -> Verdict? {
   proof some_probe_is_stranded(@cluster.state, @id, @twin.world, @twin.delivered)
   verdict = try answer
   proof verdict_is_true(@cluster.state.views, @twin.world, verdict)
+  proof findings_show_every_deadlock(@cluster.state.views, verdict)
   prove every id: ProcessId { @has_reached(id) == @twin.world.is_reached(id) }
   prove every group: List<ProcessId> {
     every id in group {
