@@ -87,9 +87,6 @@ fn find_waiters(verdict: Verdict) -> List<List<Position>> {
   var waiters = List.filled(verdict.size, List<Position>())
   for waiter in 0..verdict.size {
     invariant lists_waiters(verdict, waiters, waiter)
-    invariant every at in 0..waiter {
-      every helper in verdict.value_at(at).lost.value { verdict.has(helper) }
-    }
 
     spec before = waiters
     lost = verdict.value_at(waiter).lost.value
@@ -166,14 +163,7 @@ pub fn Rehearsal.undo(edit self, freed: Freed) {
   proved require freed.can_undo(self)
   claim freed.leads(self, old self)
 
-  for done, at in freed.positions {
-    invariant identical(@verdict, old @verdict)
-    invariant every each in 0..@verdict.size {
-      @stuck[each] == ((old @stuck)[each] or freed.positions[..done].has(each))
-    }
-
-    @block(at)
-  }
+  for at in freed.positions { @block(at) }
 }
 
 // Adds to `ready` each waiter that this gives just enough.

@@ -70,29 +70,10 @@ proof fn one_mark_counts(verdict: Verdict, more: [Bool], helper: Position, fewer
     shortfall_without(finding, id => is_marked(verdict, more, id))
       == shortfall_without(finding, id => is_marked(verdict, fewer, id))
         + finding.lost.count_of(verdict.key_at(helper))
-  } by {
-    count_one_more(
-      verdict.value_at(at).lost,
-      id => is_marked(verdict, more, id),
-      verdict.key_at(helper),
-      id => is_marked(verdict, fewer, id),
-    )
   }
-}
-
-proof fn count_one_more(
-  ids: [ProcessId],
-  more: fn(ProcessId) -> Bool,
-  extra: ProcessId,
-  fewer: fn(ProcessId) -> Bool,
-) {
-  require not fewer(extra), every id in ids { more(id) == (fewer(id) or id == extra) }
-  claim ids.count(more) == ids.count(fewer) + ids.count_of(extra)
 }
 
 pub proof fn undoing_restores(freed: Freed, was: Rehearsal, between: Rehearsal, now: Rehearsal) {
   require freed.leads(was, between), freed.leads(now, between)
   claim now.is_like(was)
-
-  prove now.stuck == was.stuck
 }

@@ -75,6 +75,22 @@ proof fn progress_is_kept(
 
   // An idle initiator gets no new probe, so it never has a reply to hold back.
   if before.parts[before.initiator].unanswered.is_empty() { all_is_seen(before, depths) }
+
+  // Only the recipient's records change, and any probe that it adds to them has just been sent.
+  prove every id, part in after.parts {
+    every probe in part.unanswered { probe.from == id and after.sent.has(:probe(probe)) }
+  } by {
+    cases id == signal.recipient()
+  }
+
+  // A probe that it had seen keeps its reply, and a new one gets one.
+  prove every probe: Probe {
+    if after.has_seen(probe) {
+      after.sent.has(:reply(probe)) or after.parts[probe.to].held == probe
+    }
+  } by {
+    cases before.has_seen(probe)
+  }
 }
 
 proof fn deliveries_are_kept(
@@ -116,8 +132,6 @@ pub proof fn probes_are_accounted_for(investigation: Investigation) {
       world.is_unanswered(probe) and is_accounted_for(world, delivered, probe)
     }
   } by {
-    prove world.sent.has(:probe(probe)) and world.is_unanswered(probe)
-
     // A probe that was delivered has been seen, so its reply is either held or sent.
     prove if delivered.has(:probe(probe)) { world.has_seen(probe) }
   }

@@ -132,7 +132,6 @@ proof fn first_signals_are_sent(
   claim has_same_deliveries(after, id, world.sent, delivered)
 
   prove not before.has_started(id)
-  prove not before.nodes[id.initiator].investigations.has(id)
   prove every signal in world.sent { is_carried(after, id, signal) } by {
     prove after.has_sent(id.initiator, signal.recipient(), :signal(id, signal))
   }
