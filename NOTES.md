@@ -1,8 +1,10 @@
 # Notes
 
 ## Open questions
-- A grant for an abandoned request "is allowed". Is it, even if a cut has kept that request from
-  ever reaching the helper? Today that's an error, as it is for any other request.
+- What if protected processes are deadlocked among themselves, as in `protect a b` when a and b wait
+  for each other? Passing them all over would leave them deadlocked, against rule 10. So today one
+  of them is a victim after all (rule 16), and is printed like any other. Should a `resolve` leave
+  such a deadlock standing instead, and say so?
 
 ## Rules that must always hold
 1. A process that could gather enough grants is never declared deadlocked, even in a circle of waits.
@@ -23,6 +25,10 @@
 12. A `from` line lists exactly the replies that are counted above it.
 13. An explanation comes from that investigation's reports alone, and takes no extra packets.
 14. A grant for an abandoned request counts for nothing. Those that an aborted process sent still do.
+15. Protection affects only the choice of victims. It covers the whole script, and its line takes no
+    time, sends nothing and doesn't count for the order of names.
+16. A protected process is a victim only if it's in a deadlock of protected processes alone, which
+    would last even if every other process were aborted.
 
 ## Other rules
 - A deadlocked process gets both numbers: how many replies short it is, and how many can never come.
@@ -47,10 +53,12 @@
 - A line that could never run is an error, and then no verdict or trace is printed.
 - Only one error is reported: the first line that can't be read, or else the first that can't run.
   A name that no request has is of the second kind, so a refused grant above it comes first. Within
-  a line, the name is checked before any waiting.
+  a line, the name is checked before any waiting. A word in a `protect` line that couldn't be a name
+  is of the first kind, as in a `cut`.
 - A way out is for the deadlock that the verdict describes. A request that's made after the
   `investigate` line may call for more victims. No line overlaps a `resolve`, so its own are enough.
 - An abort sends no packet, and the abandoned request is still resent until it's confirmed.
+- Granting an abandoned request that can't reach its helper is an error, as for any other request.
 - Once an aborted process asks a helper again, that helper's `grant` lines answer the new request.
 - An `abort` or a `resolve` can't wait for a `heal` that's further down the script. If a `resolve`
   can't finish, the error gives its own line, unless an earlier investigation can't either.
