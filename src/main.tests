@@ -601,3 +601,23 @@ test "a mistyped victim is refused" with scenarios {
     "line 3: no request names wbe",
   )
 }
+
+test "a protected process is still named as deadlocked" with scenarios {
+  expect_answer("protect b\nrequest a 1 of b\nrequest b 1 of a\n", 1, """
+    investigation of everyone (line 4): 2 processes deadlocked
+      a is 1 reply short: it needs 1 of 1, and 1 can never come
+      b is 1 reply short: it needs 1 of 1, and 1 can never come
+    """)
+}
+
+test "a protect line with a mistyped name, or with none, is refused" with scenarios {
+  (input, message) = each(
+    (
+      "request web 1 of auth\nrequest auth 1 of web\nprotect web Auth wbe\nresolve\n",
+      "line 3: no request names Auth",
+    ),
+    ("request a 1 of b\nprotect\n", "line 2: expected protect PROCESS..."),
+  )
+
+  expect_error(input, message)
+}

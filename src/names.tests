@@ -16,13 +16,14 @@ fn draw_lines(edit rng: Rng, has_aborts: Bool) -> List<Text> {
 
   for _ in 0..rng.below(5) {
     pair = rng.sample(names, 2)
-    lines.push(match rng.below(6) {
+    lines.push(match rng.below(7) {
       1 if has_aborts => "resolve {pair[0]}"
       2 if has_aborts => "abort {pair[0]}"
       0 | 1 => "investigate {pair[0]}"
       2 => "cut {pair[0]} {pair[1]}"
       3 => "heal {pair[0]} {pair[1]}"
       4 => "# request {pair[0]} 1 of {pair[1]}"
+      5 => "protect {pair[0]} {pair[1]} {pair[0]}"
       else => "investigate"
     })
   }

@@ -12,16 +12,7 @@ pub type Action =
   | heal(ProcessId, ProcessId)
   | abort(ProcessId)
   | resolve(initiator: ProcessId?)  // Investigates, and then aborts the victims.
-
-// The processes that some request has to name too, or they're taken for typos. A grant is left out,
-// since it's refused unless its own waiter has asked its helper.
-pub fn Action.subjects(self) -> List<ProcessId> {
-  match self {
-    :investigate(some(id)) | :resolve(some(id)) | :abort(id) => [id]
-    :cut(one, other) | :heal(one, other) => [one, other]
-    :investigate(none) | :resolve(none) | :request(_, _, _) | :grant(_, _, _) | :wait(_) => []
-  }
-}
+  | protect(names: List<Text>)  // These aren't ids, since the line doesn't count for their order.
 
 pub data Step { line_number: Size, action: Action }
 
@@ -29,6 +20,8 @@ pub data Step { line_number: Size, action: Action }
 pub data Script { names: Set<Text> = Set(), steps: List<Step> = [] }
 
 pub fn Script.name(self, id: ProcessId) -> Str { @names.key_at(Int(id)) }
+
+pub fn Script.id(self, name: Str) -> ProcessId? { ProcessId(try @names.position(name)) }
 
 pub spec fn Script.is_requested(self, id: ProcessId) -> Bool {
   any step in @steps {
@@ -50,6 +43,21 @@ pub fn Script.requested(self) -> Set<ProcessId> {
   requested
 }
 
+// The action's first name that no request has, which is taken for a typo. A grant is left out,
+// since it's refused unless its own waiter has asked its helper.
+pub fn Script.first_unknown(self, action: Action, requested: Set<ProcessId>) -> Text? {
+  subjects: List<ProcessId> = match action {
+    :investigate(some(id)) | :resolve(some(id)) | :abort(id) => [id]
+    :cut(one, other) | :heal(one, other) => [one, other]
+    :protect(names) => {
+      return names.first_where(name => not (@id(name) is some(id) and requested.has(id)))
+    }
+    :investigate(none) | :resolve(none) | :request(_, _, _) | :grant(_, _, _) | :wait(_) => []
+  }
+
+  @name(try subjects.first_where(id => not requested.has(id)))
+}
+
 pub data ScriptError { line_number: Size, message: Text }
 
 type Mistake { message: Text }
@@ -63,6 +71,7 @@ table Keyword | form: Str {
   heal        | "heal PROCESS PROCESS"
   abort       | "abort PROCESS"
   resolve     | "resolve [PROCESS]"
+  protect     | "protect PROCESS..."
 }
 
 // A script that has no investigation is read as if it had one more line, `investigate`.
@@ -124,6 +133,10 @@ fn parse_action(first: Str, rest: [Str], edit names: Set<Text>) -> Action {
     (:abort, [victim]) => :abort(identify(victim, edit names))
     (:resolve, []) => :resolve(none)
     (:resolve, [initiator]) => :resolve(identify(initiator, edit names))
+    (:protect, [_, ..]) => {
+      for name in rest { check_name(name) }
+      :protect(rest.map(name => copy name))
+    }
     else => fail Mistake { message: "expected {keyword.form}" }
   }
 }
@@ -154,16 +167,19 @@ fn parse_ticks(word: Str) -> Ticks {
   fail Mistake { message: "\"{word}\" isn't a number of ticks" }
 }
 
-// A name gets its id where it first appears. Most punctuation is refused, so that "b, c" can't
-// quietly create a running process called "b,".
+// A name gets its id where it first appears.
 fn identify(name: Str, edit names: Set<Text>) -> ProcessId {
   if names.position(name) is some(known) { return ProcessId(known) }
+  check_name(name)
+  names.add(name)
+  ProcessId(names.size - 1)
+}
+
+// Most punctuation is refused, so that "b, c" can't quietly create a running process called "b,".
+fn check_name(name: Str) {
   if not name.char_list().all(is_name_char) {
     fail Mistake { message: "\"{name}\" isn't a name: use letters, digits, _, - and ." }
   }
-
-  names.add(name)
-  ProcessId(names.size - 1)
 }
 
 fn is_name_char(char: Char) -> Bool {

@@ -15,10 +15,11 @@ test "each kind of line is read, around comments and blank lines" {
     abort db-1
     resolve
     resolve café
+    protect café web
     """)
 
   expect script.names.keys() == ["web", "db-1", "café"] and script.name(b) == "db-1"
-  expect script.steps.map(step => step.line_number) == [2, 4, 5, 6, 7, 8, 9, 10, 11, 12, 13]
+  expect script.steps.map(step => step.line_number) == [2, 4, 5, 6, 7, 8, 9, 10, 11, 12, 13, 14]
   expect script.steps.map(step => step.action) == [
     :request(a, 1, Set.of([b, c])),
     :grant(b, a, 0),
@@ -31,7 +32,14 @@ test "each kind of line is read, around comments and blank lines" {
     :abort(b),
     :resolve(none),
     :resolve(c),
+    :protect(["café", "web"]),
   ]
+}
+
+test "a protect line doesn't count for the order of names, or as an investigation" {
+  script = parse("protect db typo\nrequest web 1 of db")
+  expect script.names.keys() == ["web", "db"]
+  expect script.steps.last() == Step { line_number: 3, action: :investigate(none) }
 }
 
 fn complaint(line: Str) -> Text? {
@@ -43,7 +51,7 @@ expect parse("wait\n\nwait a bit") fails ScriptError { line_number: 3, .. }
 expect complaint("request of 1 of to wait") is none
 
 expect complaint("ask a")
-  == `"ask" isn't one of request, grant, investigate, wait, cut, heal, abort, resolve`
+  == `"ask" isn't one of request, grant, investigate, wait, cut, heal, abort, resolve, protect`
 
 expect complaint("request a 1 of") == "expected request WAITER COUNT of HELPER..."
 expect complaint("grant a b") == "expected grant HELPER to WAITER [delay TICKS]"
@@ -52,6 +60,8 @@ expect complaint("request a 1 of b, c") == `"b," isn't a name: use letters, digi
 expect complaint("abort") == "expected abort PROCESS"
 expect complaint("abort a b") == "expected abort PROCESS"
 expect complaint("resolve a b") == "expected resolve [PROCESS]"
+expect complaint("protect # a") == "expected protect PROCESS..."
+expect complaint("protect a b, c") == `"b," isn't a name: use letters, digits, _, - and .`
 expect complaint("cut a a") == "a link joins two different processes"
 
 test "numbers are checked" {

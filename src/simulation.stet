@@ -26,6 +26,9 @@ pub fn run(script: Script, conditions: Conditions) -> Run {
         :investigate(some(id)) | :resolve(some(id)) | :abort(id) => script.is_requested(id)
         :cut(one, other) | :heal(one, other) =>
           script.is_requested(one) and script.is_requested(other)
+        :protect(names) => every name in names {
+          script.id(name) is some(id) and script.is_requested(id)
+        }
         else => true
       }
     }
@@ -34,9 +37,8 @@ pub fn run(script: Script, conditions: Conditions) -> Run {
   requested = script.requested()
   var simulation = Simulation(script.names.size, conditions)
   for step in script.steps {
-    if step.action.subjects().first_where(id => not requested.has(id)) is some(unknown) {
-      message = "no request names {script.name(unknown)}"
-      fail ScriptError { line_number: step.line_number, message }
+    if script.first_unknown(step.action, requested) is some(unknown) {
+      fail ScriptError { line_number: step.line_number, message: "no request names {unknown}" }
     }
 
     simulation.perform(step) catch refusal {
@@ -103,6 +105,7 @@ fn Simulation.perform(edit self, step: Step) {
     :heal(one, other) => @network.heal(one, other)
     :abort(victim) => @abort([victim])
     :resolve(initiator) => @resolve(initiator else @monitor, step.line_number)
+    :protect(_) => {}  // It covers the whole script, so nothing happens at its own line.
   }
 }
 

@@ -371,3 +371,12 @@ test "those that a resolve spares still need real grants" {
     == "4: a is still waiting for grants, so it can't request or grant"
   expect refusal("{resolved}grant b to a\nrequest a 1 of b") is none
 }
+
+test "a protect line's names are checked in its turn, as a cut's are" {
+  keyword = each("cut", "protect")
+  expect refusal("{keyword} b a\nrequest a 1 of b") is none
+  expect refusal("request a 1 of b\ngrant c to a\n{keyword} a c") == "2: a hasn't asked c"
+  expect refusal("request a 1 of b\n{keyword} a c\ngrant c to a") == "2: no request names c"
+  expect refusal("request a 1 of b\n{keyword} d c\nabort c") == "2: no request names d"
+  expect refusal("{keyword} a c\nwait a bit") == "2: expected wait [TICKS]"
+}
