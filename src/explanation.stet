@@ -9,7 +9,7 @@ import ./tally { Finding }
 // Processes are in order of their ids, and cores in order of their first members.
 pub data Explanation { cores: List<List<ProcessId>>, victims: List<ProcessId> }
 
-pub fn Explanation.new(verdict: Verdict) -> Explanation {
+pub fn Explanation.new(verdict: Verdict, protected: Set<ProcessId>) -> Explanation {
   claim are_enough(verdict, result.victims)
   claim every victim in result.victims { is_needed(verdict, result.victims, victim) }
 
@@ -26,8 +26,8 @@ pub fn Explanation.new(verdict: Verdict) -> Explanation {
     any core in cores { core.has(id) }
   }
 
-  victims = choose_victims(verdict, members.sorted_by(id => (isolated.waiter_count(id), id)))
-  Explanation { cores, victims: victims.sorted() }
+  in_turn = members.sorted_by(id => (isolated.waiter_count(id), id))
+  Explanation { cores, victims: choose_victims(verdict, in_turn, protected).sorted() }
 }
 
 // Aborting the victims leaves nobody deadlocked, since every knot has one of them.
@@ -72,19 +72,29 @@ fn isolate(verdict: Verdict, groups: [List<ProcessId>]) -> Rehearsal {
   isolated
 }
 
-// Spares each candidate in turn, if aborting the rest of them would still free everyone.
-fn choose_victims(verdict: Verdict, candidates: [ProcessId]) -> List<ProcessId> {
+// Spares each member in turn, if aborting the rest of them would still free everyone. The protected
+// ones go first, so all of those are spared unless no other victims would do.
+fn choose_victims(
+  verdict: Verdict,
+  members: [ProcessId],
+  protected: Set<ProcessId>,
+) -> List<ProcessId> {
   require verdict.all((_, finding) => finding.shortfall() > 0)
   claim are_enough(verdict, result)
-  claim every victim in result {
-    candidates.has(victim) and is_needed(verdict, result, victim)
-  }
+  claim every victim in result { members.has(victim) and is_needed(verdict, result, victim) }
 
   var rehearsal = Rehearsal(verdict)
+  var unavoidable = members.filter(id => protected.has(id))
+  if not unavoidable.is_empty() {
+    everyone_else = verdict.keys().filter(id => not protected.has(id))
+    unavoidable = narrow(edit rehearsal, everyone_else, unavoidable)
+  }
+
+  candidates = members.filter(id => not protected.has(id))
   var with_all = copy rehearsal
-  _ = with_all.abort(candidates)
+  _ = with_all.abort(unavoidable + candidates)
   if verdict.any((id, _) => with_all.is_stuck(id)) { panic("a deadlock has no core") }
-  narrow(edit rehearsal, [], candidates)
+  unavoidable + narrow(edit rehearsal, unavoidable, candidates)
 }
 
 // Returns the candidates that can't be spared once `aborted` are, and leaves the rehearsal as it

@@ -18,17 +18,29 @@ fn verdict_on(waits: [Wait], edit rng: Rng) -> Verdict {
   Map.of_pairs(reports)
 }
 
+// Tries it with nobody protected, and then with some drawn share of the processes.
 fn check_against_model(waits: [Wait], edit rng: Rng) {
-  explained = Explanation(verdict_on(waits, edit rng))
+  check_protecting([], waits, edit rng)
+  protected_count = rng.between(1, waits.size)
+  protected = rng.sample(List.filled_by(waits.size, id => Int(id)), protected_count)
+  check_protecting(protected, waits, edit rng)
+}
+
+fn check_protecting(protected: [Int], waits: [Wait], edit rng: Rng) {
+  explained = Explanation(verdict_on(waits, edit rng), Set.of(protected.map(id => ProcessId(id))))
   named = model.deadlocked(waits)
   expect explained.cores.map(core => as_numbers(core)) == model.cores(waits, named)
 
   victims = as_numbers(explained.victims)
-  expect victims == model.victims(waits, named)
+  expect victims == model.victims(waits, named, protected)
   expect model.frees_all(waits, named, victims)
   for spared in victims {
     expect not model.frees_all(waits, named, victims.filter(id => id != spared))
   }
+
+  // A protected victim would have stayed deadlocked if everyone who isn't protected were aborted.
+  without_others = model.deadlocked_without(waits, id => not protected.has(id))
+  expect victims.all(id => not protected.has(id) or without_others.has(id))
 }
 
 test "the explanation is right for every way that four processes can wait for each other" {

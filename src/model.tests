@@ -44,7 +44,7 @@ pub fn reached(waits: [Wait], first: Int) -> Set<Int> {
 }
 
 // Who would be deadlocked if these processes were running.
-fn deadlocked_without(waits: [Wait], is_running: fn(Int) -> Bool) -> Map<Int, Stuck> {
+pub fn deadlocked_without(waits: [Wait], is_running: fn(Int) -> Bool) -> Map<Int, Stuck> {
   deadlocked(List.filled_by(waits.size, id => if is_running(id) { Wait {} } else { waits[id] }))
 }
 
@@ -66,7 +66,7 @@ pub fn cores(waits: [Wait], named: Map<Int, Stuck>) -> List<List<Int>> {
   found
 }
 
-pub fn victims(waits: [Wait], named: Map<Int, Stuck>) -> List<Int> {
+pub fn victims(waits: [Wait], named: Map<Int, Stuck>, protected: [Int]) -> List<Int> {
   var turns = List<(Int, Int)>()
   for core in cores(waits, named) {
     for id in core {
@@ -74,8 +74,13 @@ pub fn victims(waits: [Wait], named: Map<Int, Stuck>) -> List<Int> {
     }
   }
 
-  var left = turns.map(turn => turn.1)
-  for (_, id) in turns.sorted() {
+  members = turns.sorted().map(turn => turn.1)
+  var left = members.filter(id => not protected.has(id))
+
+  // If those aren't enough, the protected members are victims too, and are the first to be spared.
+  if not frees_all(waits, named, left) { left = members.filter(id => protected.has(id)) + left }
+
+  for id in copy left {
     others = left.filter(other => other != id)
     if frees_all(waits, named, others) { left = others }
   }

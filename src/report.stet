@@ -25,7 +25,8 @@ pub fn describe(outcome: Outcome, script: Script, should_explain: Bool) -> Text 
       if outcome.resolution is some(resolution) {
         text.add(describe_explanation(resolution, "aborted:", script))
       } else if should_explain {
-        text.add(describe_explanation(Explanation(verdict), "way out: abort", script))
+        explanation = Explanation(verdict, script.protected)
+        text.add(describe_explanation(explanation, "way out: abort", script))
       }
 
       text

@@ -17,7 +17,11 @@ pub type Action =
 pub data Step { line_number: Size, action: Action }
 
 // A process's id is the position of its name.
-pub data Script { names: Set<Text> = Set(), steps: List<Step> = [] }
+pub data Script {
+  names: Set<Text> = Set(),
+  steps: List<Step> = [],
+  protected: Set<ProcessId> = Set(),  // From all its `protect` lines, wherever they stand.
+}
 
 pub fn Script.name(self, id: ProcessId) -> Str { @names.key_at(Int(id)) }
 
@@ -97,7 +101,20 @@ pub fn parse(text: Str) -> Script {
     steps.push(Step { line_number: lines.size + 1, action: :investigate(none) })
   }
 
-  Script { names, steps }
+  var script = Script { names, steps }
+  script.protected = find_protected(script)
+  script
+}
+
+// A name that has no id is refused when its line is played, after any error above it.
+fn find_protected(script: Script) -> Set<ProcessId> {
+  var protected = Set<ProcessId>()
+  for step in script.steps {
+    :protect(names) = step.action else continue
+    protected.extend(names.filter_map(name => script.id(name)))
+  }
+
+  protected
 }
 
 // An editor may show such a line as two, and the second would pass for a comment or more helpers.

@@ -35,7 +35,7 @@ pub fn run(script: Script, conditions: Conditions) -> Run {
   }
 
   requested = script.requested()
-  var simulation = Simulation(script.names.size, conditions)
+  var simulation = Simulation(script.names.size, script.protected, conditions)
   for step in script.steps {
     if script.first_unknown(step.action, requested) is some(unknown) {
       fail ScriptError { line_number: step.line_number, message: "no request names {unknown}" }
@@ -72,6 +72,7 @@ type Simulation {
   nodes: List<Node>,
   monitor: ProcessId,
   network: Network,
+  protected: Set<ProcessId>,
   // For each waiter and helper, the request that a `grant` line answers.
   latest_requests: Map<(ProcessId, ProcessId), RequestNumber> = Map(),
   line_numbers: Map<InvestigationId, Size> = Map(),
@@ -79,7 +80,11 @@ type Simulation {
   resolutions: Map<InvestigationId, Explanation> = Map(),
 }
 
-fn Simulation.new(process_count: Size, conditions: Conditions) -> Simulation {
+fn Simulation.new(
+  process_count: Size,
+  protected: Set<ProcessId>,
+  conditions: Conditions,
+) -> Simulation {
   var nodes = List.filled_by(process_count, id => Node(ProcessId(id)))
 
   // The monitor is one more node, which waits for everyone so that its investigations reach
@@ -89,7 +94,7 @@ fn Simulation.new(process_count: Size, conditions: Conditions) -> Simulation {
   _ = monitor_node.ask(process_count, Set.of(nodes.map(each => each.id)))
   nodes.push(monitor_node)
 
-  Simulation { nodes, monitor, network: Network(conditions) }
+  Simulation { nodes, monitor, network: Network(conditions), protected }
 }
 
 fn Simulation.node(self, id: ProcessId) -> edit Node { @nodes[Int(id)] }
@@ -138,7 +143,8 @@ fn Simulation.investigate(edit self, initiator: ProcessId, line_number: Size) ->
 fn Simulation.resolve(edit self, initiator: ProcessId, line_number: Size) {
   investigation = @investigate(initiator, line_number)
   @wait_for_verdicts()
-  resolution = Explanation(@verdict(investigation) else panic("every verdict is in"))
+  verdict = @verdict(investigation) else panic("every verdict is in")
+  resolution = Explanation(verdict, @protected)
   @abort(resolution.victims)
   @resolutions[investigation] = resolution
 }

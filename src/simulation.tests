@@ -11,6 +11,7 @@ type Trial {
   simulation: Simulation,
   rng: Rng,
   waits: List<Wait>,
+  protected: List<Int>,
   asked: Set<(Int, Int)> = Set(),  // Each waiter, with each helper that it has ever asked.
   cuts: Set<(Int, Int)> = Set(),
   stuck_at_start: List<Map<Int, Stuck>> = [],  // One for each investigation.
@@ -18,10 +19,18 @@ type Trial {
 }
 
 fn Trial.new(process_count: Size, conditions: Conditions) -> Trial {
+  var rng = random.stream(conditions.seed, 2)
+  protected_count = rng.between(0, process_count)
+  protected = rng.sample(List.filled_by(process_count, id => Int(id)), protected_count)
+  protected_ids = Set.of(protected.map(id => ProcessId(id)))
   Trial {
-    simulation: Simulation(process_count, Conditions { ..conditions, is_traced: true }),
+    simulation: Simulation(process_count, protected_ids, Conditions {
+      ..conditions,
+      is_traced: true,
+    }),
     rng: random.stream(conditions.seed, 1),
     waits: List.filled(process_count, Wait {}),
+    protected,
   }
 }
 
@@ -125,7 +134,8 @@ fn Trial.resolve(edit self, initiator: ProcessId?) {
   :verdict(verdict) = outcome.conclusion else panic("no verdict")
   named = as_stuck(verdict)
   victims = as_numbers(outcome.resolution?.victims else panic("no resolution"))
-  expect victims == model.victims(@waits, named) and model.frees_all(@waits, named, victims)
+  expect victims == model.victims(@waits, named, @protected)
+  expect model.frees_all(@waits, named, victims)
   for victim in victims { @waits[victim] = Wait {} }
 }
 

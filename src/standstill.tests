@@ -114,7 +114,7 @@ fn Standstill.conclusion(self, initiator: Int?, trace_text: Str, is_explained: B
 
   if not is_explained { return text }
   for core in model.cores(@sent, stuck) { text.add("  core: {list_names(core)}\n") }
-  text + "  way out: abort {list_names(model.victims(@sent, stuck))}\n"
+  text + "  way out: abort {list_names(model.victims(@sent, stuck, []))}\n"
 }
 
 fn list_names(ids: [Int]) -> Text { ids.map(id => names[id]).join(", ") }
