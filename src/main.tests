@@ -1,3 +1,4 @@
+import random
 import server/scenarios { CommandResult, run_command }
 import ./holdups
 import ./standstill { Standstill }
@@ -779,4 +780,32 @@ test "a protected process is a victim only in a deadlock that no other abort cou
       aborted: b, x
     investigation of everyone (line 7): no deadlock
     """)
+}
+
+// Returns whether protection changed a way out. Blank lines stand in for it, to keep line numbers.
+fn check_protection(seed: Int) -> Bool {
+  var rng = random.stream(seed, 1), plain = Standstill(seed).lines
+  names = holdups.names.filter(name => plain.any(line => line.words().has(name)))
+  for _ in 0..3 { plain.insert(rng.between(0, plain.size), "") }
+  protecting = plain.map(line => {
+    if line.is_empty() { "protect {rng.sample(names, 2).join(" ")}" } else { copy line }
+  })
+
+  options = "--trace --explain --loss 20 --repeat 20 --seed {seed}"
+  before = run_command(options, input: plain.join("\n"))
+  after = run_command(options, input: protecting.join("\n"))
+  expect after.exit_code == before.exit_code and after.stderr == ""
+  expect without_victims(after.stdout) == without_victims(before.stdout)
+  after != before
+}
+
+fn without_victims(output: Str) -> List<Text> {
+  output.lines().map(line => copy line.cut_text("way out: abort ").0)
+}
+
+test "wherever its lines stand, protection changes nothing but the victims" with scenarios {
+  with_tool(() => {
+    changed_count = List.filled_by(200, seed => check_protection(seed)).count(changed => changed)
+    expect changed_count > 0
+  })
 }

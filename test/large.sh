@@ -70,6 +70,21 @@ ring 20000 0
 check 1 20000 --explain
 check_way_out 1 2
 
+# The same with everyone protected, each on a line of its own, so that two are victims all the same.
+seq 0 19999 | sed 's/^/protect p/' >> script
+check 1 20000 --explain
+check_way_out 1 2
+
+# A protected hub that needs all of 20,000 helpers, so that each of those is a victim in its place.
+awk 'BEGIN {
+  print "protect hub"
+  for (i = 0; i < 20000; i++) printf "request p%d 1 of hub\n", i
+  printf "request hub 20000 of"
+  for (i = 0; i < 20000; i++) printf " p%d", i
+}' > script
+check 1 20001 --explain
+check_way_out 1 20000
+
 # Many small cores, and a long chain that waits for every other one. That's the slowest kind to
 # explain, since the chain is freed again for each of the rest.
 awk 'BEGIN {
@@ -89,3 +104,12 @@ awk 'BEGIN {
 }' > script
 check 1 40000
 check_way_out 20000 20000
+
+# The same with one of each pair protected, on one line at the end.
+awk 'BEGIN { printf "protect"; for (i = 0; i < 20000; i++) printf " q%d", i }' >> script
+check 1 40000
+check_way_out 20000 20000
+if grep -q '^  aborted: q' out; then
+  echo "a protected process was aborted"
+  exit 1
+fi
