@@ -80,7 +80,7 @@ table Keyword | form: Str {
 
 // A script that has no investigation is read as if it had one more line, `investigate`.
 pub fn parse(text: Str) -> Script {
-  var names = Set<Text>(), steps = List<Step>()
+  var names = Set<Text>(), steps = List<Step>(), protected_names = List<Text>()
   lines = text.lines()
   for index, line in lines {
     line_number = index + 1
@@ -94,6 +94,7 @@ pub fn parse(text: Str) -> Script {
       fail ScriptError { line_number, message: mistake.message }
     }
 
+    if action is :protect(listed) { protected_names.extend(listed) }
     steps.push(Step { line_number, action })
   }
 
@@ -101,20 +102,9 @@ pub fn parse(text: Str) -> Script {
     steps.push(Step { line_number: lines.size + 1, action: :investigate(none) })
   }
 
-  var script = Script { names, steps }
-  script.protected = find_protected(script)
-  script
-}
-
-// A name that has no id is refused when its line is played, after any error above it.
-fn find_protected(script: Script) -> Set<ProcessId> {
-  var protected = Set<ProcessId>()
-  for step in script.steps {
-    :protect(names) = step.action else continue
-    protected.extend(names.filter_map(name => script.id(name)))
-  }
-
-  protected
+  // A name that has no id is refused when its line is played, after any error above it.
+  protected = protected_names.filter_map(name => ProcessId(try names.position(name)))
+  Script { names, steps, protected: Set.of(protected) }
 }
 
 // An editor may show such a line as two, and the second would pass for a comment or more helpers.
