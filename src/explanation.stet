@@ -18,6 +18,11 @@ pub fn Explanation.new(verdict: Verdict, protected: Set<ProcessId>) -> Explanati
     any core in result.cores { core.has(victim) }
   }
 
+  // Nor is a protected one, unless aborting all who aren't protected would leave it deadlocked.
+  claim every victim in result.victims {
+    if protected.has(victim) { is_unavoidable(verdict, protected, victim) }
+  }
+
   groups = find_groups(verdict)
   isolated = isolate(verdict, groups)
   cores = groups.filter(group => group.any(id => isolated.is_stuck(id)))
@@ -42,6 +47,21 @@ pub spec fn are_enough(verdict: Verdict, victims: [ProcessId]) -> Bool {
 // This victim couldn't have been spared, since it's in a knot that has no other.
 pub spec fn is_needed(verdict: Verdict, victims: [ProcessId], victim: ProcessId) -> Bool {
   any group: List<ProcessId> { is_knot(verdict, group) and has_only(group, victims, victim) }
+}
+
+// No other abort could free this victim, since it's in a knot of protected processes alone.
+pub spec fn is_unavoidable(verdict: Verdict, protected: Set<ProcessId>, victim: ProcessId) -> Bool {
+  any group: List<ProcessId> {
+    is_protected_knot(verdict, protected, group) and group.has(victim)
+  }
+}
+
+pub spec fn is_protected_knot(
+  verdict: Verdict,
+  protected: Set<ProcessId>,
+  group: [ProcessId],
+) -> Bool {
+  is_knot(verdict, group) and every id in group { protected.has(id) }
 }
 
 pub spec fn has_only(group: [ProcessId], victims: [ProcessId], victim: ProcessId) -> Bool {
@@ -83,18 +103,59 @@ fn choose_victims(
   claim are_enough(verdict, result)
   claim every victim in result { members.has(victim) and is_needed(verdict, result, victim) }
 
-  var rehearsal = Rehearsal(verdict)
-  var unavoidable = members.filter(id => protected.has(id))
-  if not unavoidable.is_empty() {
-    everyone_else = verdict.keys().filter(id => not protected.has(id))
-    unavoidable = narrow(edit rehearsal, everyone_else, unavoidable)
+  claim every victim in result {
+    if protected.has(victim) { is_unavoidable(verdict, protected, victim) }
   }
 
+  unavoidable = find_unavoidable(verdict, members, protected)
   candidates = members.filter(id => not protected.has(id))
+  var rehearsal = Rehearsal(verdict)
+  spec at_first = rehearsal
+  prove every group: List<ProcessId> {
+    if is_knot(verdict, group) { at_first.spares([], group) }
+  }
+
   var with_all = copy rehearsal
   _ = with_all.abort(unavoidable + candidates)
   if verdict.any((id, _) => with_all.is_stuck(id)) { panic("a deadlock has no core") }
-  unavoidable + narrow(edit rehearsal, unavoidable, candidates)
+  prove are_enough(verdict, unavoidable + candidates)
+  chosen = narrow(edit rehearsal, unavoidable, candidates)
+  prove every victim in unavoidable { is_unavoidable(verdict, protected, victim) }
+  prove every group: List<ProcessId> {
+    if is_protected_knot(verdict, protected, group) {
+      every victim in unavoidable {
+        if has_only(group, unavoidable, victim) { has_only(group, unavoidable + chosen, victim) }
+      }
+    }
+  }
+
+  prove every victim in unavoidable { is_needed(verdict, unavoidable + chosen, victim) }
+  prove every victim in chosen { is_needed(verdict, unavoidable + chosen, victim) }
+  unavoidable + chosen
+}
+
+// The protected members that can't be spared, even if everyone who isn't protected is aborted.
+fn find_unavoidable(
+  verdict: Verdict,
+  members: [ProcessId],
+  protected: Set<ProcessId>,
+) -> List<ProcessId> {
+  require verdict.all((_, finding) => finding.shortfall() > 0)
+  claim every victim in result {
+    members.has(victim) and any group: List<ProcessId> {
+      is_protected_knot(verdict, protected, group) and has_only(group, result, victim)
+    }
+  }
+
+  candidates = members.filter(id => protected.has(id))
+  if candidates.is_empty() { return [] }
+  var rehearsal = Rehearsal(verdict)
+  everyone_else = verdict.keys().filter(id => not protected.has(id))
+  prove every group: List<ProcessId> {
+    if rehearsal.spares(everyone_else, group) { is_protected_knot(verdict, protected, group) }
+  }
+
+  narrow(edit rehearsal, everyone_else, candidates)
 }
 
 // Returns the candidates that can't be spared once `aborted` are, and leaves the rehearsal as it
