@@ -102,7 +102,6 @@ fn choose_victims(
   require verdict.all((_, finding) => finding.shortfall() > 0)
   claim are_enough(verdict, result)
   claim every victim in result { members.has(victim) and is_needed(verdict, result, victim) }
-
   claim every victim in result {
     if protected.has(victim) { is_unavoidable(verdict, protected, victim) }
   }
@@ -120,6 +119,8 @@ fn choose_victims(
   if verdict.any((id, _) => with_all.is_stuck(id)) { panic("a deadlock has no core") }
   prove are_enough(verdict, unavoidable + candidates)
   chosen = narrow(edit rehearsal, unavoidable, candidates)
+
+  // None of the chosen is protected, so the knots that call for the unavoidable have none of them.
   prove every victim in unavoidable { is_unavoidable(verdict, protected, victim) }
   prove every group: List<ProcessId> {
     if is_protected_knot(verdict, protected, group) {
