@@ -64,6 +64,23 @@ All of this comes from the investigation's reports, with no extra packets. Expla
 processes adds up to about two seconds. At worst, the time grows with the number of victims times
 the number of waits.
 
+## Protecting processes
+
+A `protect` line names processes to pass over when victims are chosen, for a way out or a `resolve`.
+examples/protected.txt is the script above with `protect db web` added, and its explanation ends
+with `way out: abort cache`.
+
+- The victims start as the cores' members that aren't protected, and are spared in the order above.
+  A protected process's `from` line still counts toward that order. This may take more victims.
+- **If protected processes are deadlocked among themselves, some of them are victims after all,**
+  since no other abort could free them. Then every member of every core starts as a victim, and the
+  protected ones take their turns to be spared before the rest.
+- Protection covers the whole script, wherever the line stands. Several lines add up, and repeating
+  a name is harmless. The line sends nothing, isn't an investigation, and doesn't count for the
+  order in which processes are first named.
+- A protected process is still named as deadlocked, and listed in `from` and `core` lines. An
+  `abort` line still aborts it.
+
 ## Scripts
 
 | Line | Meaning |
@@ -78,6 +95,7 @@ the number of waits.
 | `cut a b`, `heal a b` | Every packet that's sent between a and b is lost, until the link heals. |
 | `abort a` | a gives up its request, if it's blocked, and is running again. |
 | `resolve a`, `resolve` | Investigates, waits as `abort` does and for its own verdict too, and then aborts its victims, all at once. |
+| `protect a b` | a and b are passed over as victims, throughout the script, if others will do. |
 
 `#` begins a comment. Lines take no time, so an investigation overlaps the lines after it unless you
 `wait`. But a blocked process can't request or grant, and a helper can't grant a request before it
@@ -95,7 +113,7 @@ deadlock, nobody is aborted. The others still need real grants to proceed. It co
 investigation, so a deadlock that it has ended still makes the command exit with 1.
 
 A process exists if some `request` line names it, earlier or later, as the waiter or as a helper.
-Any other name in an `investigate`, `cut`, `heal`, `abort` or `resolve` line is an error:
+Any other name in an `investigate`, `cut`, `heal`, `abort`, `resolve` or `protect` line is an error:
 
     anytwo: line 3: no request names A
 
@@ -152,13 +170,15 @@ claims on a verdict are in src/proof/watch.stet, and src/proof/deadlock.stet def
   hasn't. Finding those probes and listing their cut links is only tested.
 
 It's also proved, in src/simulation.stet, that a script gets no answer unless some request names
-each process that it investigates, cuts, heals, aborts or resolves.
+each process that it investigates, cuts, heals, aborts, resolves or protects.
 
 src/explanation.stet proves this of the deadlock that a verdict describes: **aborting the victims
 leaves none of the named processes deadlocked, and no victim could have been spared.** Each victim
-is in one of the listed cores. The first of those rests on a check that's made on every call, that
-aborting every member of every core would be enough. It's proved too that a group of named processes
-is deadlocked by the verdict's account just when it really is.
+is in one of the listed cores. **A protected process is a victim only if it's in a deadlock of
+protected processes alone.** That the victims are enough rests on a check that's made on every call,
+that aborting the cores' members would be, leaving out the protected ones that were spared. It's
+proved too that a group of named processes is deadlocked by the verdict's account just when it
+really is.
 
 ### Where the proofs stop
 
@@ -182,7 +202,10 @@ is deadlocked by the verdict's account just when it really is.
   send grants over them, abort and resolve, and often end with links still cut.
 - That the listed cores are the right ones, that victims are spared in the order given above, and
   that a `resolve` aborts just those. A plain model checks the first two on every way that four
-  processes can wait for each other, and on drawn deadlocks of up to 24.
+  processes can wait for each other, and on drawn deadlocks of up to 24, each with nobody
+  protected and with a drawn set that is.
+- That the processes which are passed over are those in the script's `protect` lines, and that those
+  lines change nothing in the output or the trace but the victims.
 - Who is listed as owing a reply when there's no verdict, and which cut links are listed. Those are
   compared with the packets that the network carried.
 - Reading scripts, the printed output, including how many replies short a process is, and the exit
