@@ -144,55 +144,64 @@ network is simulated. src/explanation.stet finds the cores and the victims from 
 
 ## What's proved
 
-These hold for any number of the program's own nodes, whose processes go on requesting and granting
-while any number of investigations run, however packets are lost, repeated or reordered. Anyone may
-have been aborted earlier, and they hold from an investigation's start until the next abort. The
-claims on a verdict are in src/proof/watch.stet, and src/proof/deadlock.stet defines deadlock.
+### Verdicts
+
+These hold for any number of the program's own nodes, however packets are lost, repeated or
+reordered. Processes may go on requesting and granting while any number of investigations run, and
+anyone may have been aborted earlier. The main claims are in src/proof/watch.stet, and
+src/proof/deadlock.stet defines deadlock.
 
 - **Nobody is named wrongly.** A process that could gather enough grants is never named. Each named
   process is deadlocked, and stays blocked until the next abort. The replies that are said to never
-  come are just those that only named processes could still send, and its report lists each once.
-- **Nobody within reach is missed.** A verdict names each process that it reached and that was
-  deadlocked when it began, and counts every reply that could never come then. It has reached its
-  initiator, and every helper that a process was waiting for when the first probe came to it.
-- **A grant counts from the moment that it's sent,** and only for the request that it answers. So one
-  for an abandoned request never counts for a later one, and an abort takes back no grant. Each
-  helper counts once. A pretend grant leaves the real process alone.
+  come are just those that named processes haven't yet sent it, each listed once.
+- **Nobody within reach is missed.** A verdict names each process that the investigation reached and
+  that was deadlocked when it began, and counts every reply that could never come then. It reaches
+  its initiator, and every helper that a process is waiting for when the first probe comes to it.
+- **A grant counts from the moment that it's sent,** even if its sender is then aborted. Each helper
+  counts once, and a grant for an abandoned request never counts for a later one.
 - **Investigations don't share tallies.** Each starts afresh from the view that a process has when
-  it's first reached, and keeps that view. A packet changes no investigation but the one it names.
-- **There's no verdict while any node has an unanswered probe.**
-- **Losses and repeats can't stop a verdict.** There is one as soon as each of the investigation's
-  messages has arrived once, and a node says to resend every message until it has arrived. There are
-  only so many, since a node sends another at most one probe of each of the four kinds, and each
-  reply is to one of those. No packet from a node makes another panic or hang.
-- **A missing verdict can be traced.** Until there's a verdict, some node has an unanswered probe
-  whose recipient isn't holding back the reply. Any such probe has never arrived, or its reply
-  hasn't. Finding those probes and listing their cut links is only tested.
+  it's first reached, and keeps that view. Its packets change no other investigation, and its
+  pretend grants unblock nobody.
+- **There's no verdict while any of the investigation's probes is unanswered.**
+- **There is a verdict once each of its messages has got through,** whatever was lost or repeated on
+  the way. There are only so many messages, and a node asks for each to be resent until it has
+  arrived. No packet from a node makes another panic or hang.
+- **A missing verdict can be traced** to a probe or a reply that has never arrived. Finding those
+  and listing their cut links is only tested.
 
-It's also proved, in src/simulation.stet, that a script gets no answer unless some request names
-each process that it investigates, cuts, heals, aborts, resolves or protects.
+### Victims
 
-src/explanation.stet proves this of the deadlock that a verdict describes: **aborting the victims
-leaves none of the named processes deadlocked, and no victim could have been spared.** Each victim
-is in one of the listed cores. **A protected process is a victim only if it's in a deadlock of
-protected processes alone.** That the victims are enough rests on a check that's made on every call,
-that aborting the cores' members would be, leaving out the protected ones that were spared. It's
-proved too that a group of named processes is deadlocked by the verdict's account just when it
-really is.
+These hold for the deadlock that a verdict describes. The claims are in src/explanation.stet.
+
+- **Aborting the victims leaves none of the named processes deadlocked.** This rests on a check
+  that's made on every call: before sparing anyone who isn't protected, the command tests that the
+  victims are enough, and panics if they aren't. That it never has to is only tested.
+- **No victim could have been spared.**
+- **Each victim is in one of the listed cores.** That those are the right cores is only tested.
+- **A protected process is a victim only if it's in a deadlock of protected processes alone.**
+
+### Names
+
+**A script gets no answer if it uses a name that no request has** in an `investigate`, `cut`,
+`heal`, `abort`, `resolve` or `protect` line. The claim is in src/simulation.stet.
 
 ### Where the proofs stop
 
-- They're about the nodes, and suppose that the network delivers only packets that were sent, each
-  to its recipient. That the simulator does so, and really resends when a node says to, is tested.
+- They don't cover reading the script, playing it on the nodes or printing the answer. So what the
+  command prints also depends on the parts that are only tested, below.
+- They suppose that the network delivers only packets that were sent, each to its recipient. That
+  the simulator does so, and really resends when a node asks it to, is tested.
 - They suppose that nobody is aborted during an investigation. That `abort` and `resolve` wait for
   every verdict, and no longer, is tested.
-- A way out takes everyone who isn't named to be able to proceed, so it doesn't allow for a request
-  that the investigation didn't see.
+- They rely on two rules that are checked on every call: a blocked process neither requests nor
+  grants, and a helper grants only a request that it has heard.
+- A way out takes everyone who isn't named to be able to proceed. So it may not be enough if a
+  request is made after the `investigate` line, even before the verdict.
 - A deadlock that forms after an investigation began may be missed by it, and so may a reply that's
   lost only because of that deadlock.
-- Losses can change a verdict while processes are still requesting and granting, since they change
-  when each view is frozen. If a wait ends before the probe arrives, even an old deadlock behind it
-  is out of reach. A plain `investigate` reaches everyone.
+- While requests or grants overlap an investigation, the seed and the losses can change its verdict,
+  since they change when each view is frozen. If a wait ends before the probe arrives, even an old
+  deadlock behind it is out of reach. A plain `investigate` reaches everyone, which is only tested.
 - They don't say how long a verdict takes, or that memory lasts.
 
 ## What's only tested
@@ -214,6 +223,3 @@ really is.
 - Which mistyped name is reported, and that a script without one isn't refused for its names.
 - That an investigation takes memory in proportion to its own packets, however many grants and
   helpers the processes that it reaches have had.
-
-That a blocked process neither requests nor grants, and that a helper grants only a request that it
-has heard, are checked on every call.
