@@ -809,3 +809,23 @@ test "wherever its lines stand, protection changes nothing but the victims" with
     expect changed_count > 0
   })
 }
+
+test "a request below the last investigation is investigated too" with scenarios {
+  keyword = each("resolve", "investigate")
+  script_text = "request a 1 of b\n{keyword}\nwait\nrequest b 1 of a\n"
+  expect_answer(script_text + each("", "investigate"), 1, """
+    investigation of everyone (line 2): no deadlock
+    investigation of everyone (line 5): 2 processes deadlocked
+      a is 1 reply short: it needs 1 of 1, and 1 can never come
+      b is 1 reply short: it needs 1 of 1, and 1 can never come
+    """)
+}
+
+test "so a script that deadlocks after its last resolve exits with 1" with scenarios {
+  expect_answer("request a 1 of b\nresolve\nrequest b 1 of a\n", 1, """
+    investigation of everyone (line 2): no deadlock
+    investigation of everyone (line 4): 2 processes deadlocked
+      a is 1 reply short: it needs 1 of 1, and 1 can never come
+      b is 1 reply short: it needs 1 of 1, and 1 can never come
+    """)
+}
