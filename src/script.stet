@@ -78,8 +78,19 @@ table Keyword | form: Str {
   protect     | "protect PROCESS..."
 }
 
+// No request can close a deadlock with nobody left to look for it.
+spec fn investigates_every_request(steps: [Step]) -> Bool {
+  every at in 0..steps.size {
+    if steps[at].action is :request(_, _, _) {
+      any later in at + 1..steps.size { steps[later].action is :investigate(_) | :resolve(_) }
+    }
+  }
+}
+
 // A script that has no investigation is read as if it had one more line, `investigate`.
 pub fn parse(text: Str) -> Script {
+  claim if succeeds { investigates_every_request(result.steps) }
+
   var names = Set<Text>(), steps = List<Step>(), protected_names = List<Text>()
   lines = text.lines()
   for index, line in lines {

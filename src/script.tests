@@ -89,3 +89,41 @@ test "no kind of line break lets one line swallow the next" {
 test "a stray break at either end of a line hides nothing, and is allowed" {
   expect parse("\u{c}wait 1\r\r\n# Why\u{2028}\n\rwait 2\r") == parse("wait 1\n\nwait 2")
 }
+
+table Line     | text: Str {
+  request      | "request a 1 of b"
+  grant        | "grant b to a"
+  investigate  | "investigate"
+  by_one       | "investigate b"
+  resolve      | "resolve"
+  resolve_one  | "resolve b"
+  wait         | "wait"
+  cut          | "cut a b"
+  heal         | "heal a b"
+  abort        | "abort a"
+  protect      | "protect a"
+  request_note | "# request a 1 of b"
+  inquiry_note | "# investigate"
+  blank        | ""
+}
+
+fn check_last_line(lines: [Line]) {
+  var is_due = true
+  for line in lines {
+    if line is :request { is_due = true }
+    if line is :investigate | :by_one | :resolve | :resolve_one { is_due = false }
+  }
+
+  text = lines.map(line => "{line.text}\n").join("")
+  if is_due {
+    expect parse(text) == parse("{text}investigate")
+  } else {
+    expect parse(text).steps.all(step => step.line_number <= lines.size)
+  }
+}
+
+test "an investigate is added just if there's no investigation, or a request below the last" {
+  check_last_line([each(Line.all), each(Line.all), each(Line.all)])
+}
+
+test "however long the script is" (lines: List<Line>) { check_last_line(lines) }
