@@ -29,6 +29,7 @@
     time, sends nothing and doesn't count for the order of names.
 16. A protected process is a victim only if it's in a deadlock of protected processes alone, which
     would last even if every other process were aborted.
+17. Every request is followed by an investigation, typed or added.
 
 ## Other rules
 - A deadlocked process gets both numbers: how many replies short it is, and how many can never come.

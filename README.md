@@ -89,7 +89,7 @@ with `way out: abort cache`.
 | `grant b to a` | b grants the latest request that a made of it. |
 | `grant b to a delay 500` | The same, but the grant is in transit for 500 more ticks. |
 | `investigate a` | a investigates itself and all that it waits for, however indirectly. Each wait is followed only if it lasts until the probe arrives. |
-| `investigate` | A monitor investigates everyone. A script with no investigation gets this as a last line. |
+| `investigate` | A monitor investigates everyone. A script gets this as one more line if it has no `investigate` or `resolve` line, or has a request below the last of those. |
 | `wait 50` | 50 ticks pass. A packet takes from 1 to 10, and a repeat up to 100. |
 | `wait` | Time passes until nothing more can be delivered, as it does when the script ends. |
 | `cut a b`, `heal a b` | Every packet that's sent between a and b is lost, until the link heals. |
@@ -180,15 +180,18 @@ These hold for the deadlock that a verdict describes. The claims are in src/expl
 - **Each victim is in one of the listed cores.** That those are the right cores is only tested.
 - **A protected process is a victim only if it's in a deadlock of protected processes alone.**
 
-### Names
+### Scripts
 
-**A script gets no answer if it uses a name that no request has** in an `investigate`, `cut`,
-`heal`, `abort`, `resolve` or `protect` line. The claim is in src/simulation.stet.
+- **A script gets no answer if it uses a name that no request has** in an `investigate`, `cut`,
+  `heal`, `abort`, `resolve` or `protect` line. The claim is in src/simulation.stet.
+- **In a script as it's read, every request is followed by an investigation,** typed or added. A
+  typed `investigate a` or `resolve a` counts, even if it doesn't reach that request. The claim is
+  in src/script.stet.
 
 ### Where the proofs stop
 
-- They don't cover reading the script, playing it on the nodes or printing the answer. So what the
-  command prints also depends on the parts that are only tested, below.
+- Apart from those two, they don't cover reading the script, playing it on the nodes or printing the
+  answer. So what the command prints also depends on the parts that are only tested, below.
 - They suppose that the network delivers only packets that were sent, each to its recipient. That
   the simulator does so, and really resends when a node asks it to, is tested.
 - They suppose that nobody is aborted during an investigation. That `abort` and `resolve` wait for

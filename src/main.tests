@@ -270,7 +270,7 @@ test "whenever links are cut or healed, just those in a verdict's way are listed
 }
 
 test "even when so much is lost that the clock passes five digits" with scenarios {
-  with_tool(() => { expect check_holdups(4, 98, 0) == [2, 3] })
+  with_tool(() => { expect check_holdups(4, 98, 0) == [2, 3, 3] })
 }
 
 test "and just those, from any seed" (seed: u32, loss: Percent, repeat: Percent) with scenarios {
@@ -479,7 +479,10 @@ test "a grant that an aborted process has sent still counts" with scenarios {
 
 test "waits from before and after an abort don't pass for a deadlock" with scenarios {
   script_text = "request a 1 of b\ninvestigate a\nabort a\nrequest b 1 of a"
-  expect_answer(script_text, 0, "investigation by a (line 2): no deadlock")
+  expect_answer(script_text, 0, """
+    investigation by a (line 2): no deadlock
+    investigation of everyone (line 5): no deadlock
+    """)
 }
 
 test "an abort can't wait for a heal that comes after it" with scenarios {

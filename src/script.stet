@@ -87,7 +87,7 @@ spec fn investigates_every_request(steps: [Step]) -> Bool {
   }
 }
 
-// A script that has no investigation is read as if it had one more line, `investigate`.
+// A script that needs a final investigation is read as if it had one more line, `investigate`.
 pub fn parse(text: Str) -> Script {
   claim if succeeds { investigates_every_request(result.steps) }
 
@@ -109,13 +109,19 @@ pub fn parse(text: Str) -> Script {
     steps.push(Step { line_number, action })
   }
 
-  if not steps.any(step => step.action is :investigate(_) | :resolve(_)) {
+  if needs_final_investigation(steps) {
     steps.push(Step { line_number: lines.size + 1, action: :investigate(none) })
   }
 
   // A name that has no id is refused when its line is played, after any error above it.
   protected = protected_names.filter_map(name => ProcessId(try names.position(name)))
   Script { names, steps, protected: Set.of(protected) }
+}
+
+// It does if it has no investigation, or has a request below its last one.
+fn needs_final_investigation(steps: [Step]) -> Bool {
+  last = steps.last_where(step => step.action is :request(_, _, _) | :investigate(_) | :resolve(_))
+  last?.action is none | some(:request(_, _, _))
 }
 
 // An editor may show such a line as two, and the second would pass for a comment or more helpers.
