@@ -832,3 +832,10 @@ test "so a script that deadlocks after its last resolve exits with 1" with scena
       b is 1 reply short: it needs 1 of 1, and 1 can never come
     """)
 }
+
+test "a # inside a name doesn't turn it into another process" with scenarios {
+  expect_error(
+    "request web 1 of db#1 db#2\nrequest db 1 of web\n",
+    `line 1: "db#1" isn't a name: use letters, digits, _, - and .`,
+  )
+}
