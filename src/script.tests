@@ -127,3 +127,62 @@ test "an investigate is added just if there's no investigation, or a request bel
 }
 
 test "however long the script is" (lines: List<Line>) { check_last_line(lines) }
+
+// Every place where a name is expected. The name goes in place of the @.
+const name_slots: List<Text> = [
+  "request @ 1 of b",
+  "request a 1 of @",
+  "request a 1 of @ b",
+  "request a 2 of b @ c",
+  "grant @ to a",
+  "grant b to @",
+  "grant @ to a delay 5",
+  "grant b to @ delay 5",
+  "investigate @",
+  "cut @ b",
+  "cut a @",
+  "heal @ b",
+  "heal a @",
+  "abort @",
+  "resolve @",
+  "protect @",
+  "protect a @ b",
+]
+
+fn check_read_whole(word: Str) {
+  for slot in name_slots {
+    line = slot.replace("@", word)
+    if complaint(line) is some(message) {
+      expect message == "\"{word}\" isn't a name: use letters, digits, _, - and ."
+    } else {
+      script = parse(line)
+      expect script.names.has(word)
+        or (script.steps[0].action is :protect(names) and names.has(word))
+    }
+  }
+}
+
+test "whatever is inside a name, it's read whole or refused whole" {
+  char = Char(u8(each(33..127)))
+  check_read_whole("db{char}{each("", "1", "#")}")
+}
+
+test "even if that isn't ASCII" (char: Char) {
+  word = "db{char}1"
+  if word.words().count() == 1 and not has_inner_break(word) { check_read_whole(word) }
+}
+
+test "a # begins a comment at the start of a word, and is refused anywhere else" {
+  line = each(name_slots + ["wait", "wait 50", "investigate", "resolve"]).replace("@", "db")
+  spaced = each("", " ") + line.replace(" ", each(" ", "\t")) + each("", " ")
+  for at in 0..=spaced.size {
+    marked = "{spaced[..at]}#{spaced[at..]}"
+    if at > 0 and not spaced[at - 1].is_space() {
+      expect parse(marked) fails ScriptError { line_number: 1, .. }
+    } else if complaint(spaced[..at]) is some(message) {
+      expect complaint(marked) == message
+    } else {
+      expect parse("{marked}\n") == parse("{spaced[..at]}\n")
+    }
+  }
+}
