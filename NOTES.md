@@ -30,6 +30,7 @@
 16. A protected process is a victim only if it's in a deadlock of protected processes alone, which
     would last even if every other process were aborted.
 17. Every request is followed by an investigation, typed or added.
+18. No word is cut short. It's read whole, refused whole, or is part of a comment.
 
 ## Other rules
 - A deadlocked process gets both numbers: how many replies short it is, and how many can never come.

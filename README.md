@@ -97,9 +97,12 @@ with `way out: abort cache`.
 | `resolve a`, `resolve` | Investigates, waits as `abort` does and for its own verdict too, and then aborts its victims, all at once. |
 | `protect a b` | a and b are passed over as victims, throughout the script, if others will do. |
 
-`#` begins a comment. Lines take no time, so an investigation overlaps the lines after it unless you
-`wait`. But a blocked process can't request or grant, and a helper can't grant a request before it
-arrives, so such a line waits for as long as it has to.
+A `#` at the start of a word begins a comment. Anywhere else it's part of the word, so `db#1` is
+refused.
+
+Lines take no time, so an investigation overlaps the lines after it unless you `wait`. But a blocked
+process can't request or grant, and a helper can't grant a request before it arrives, so such a line
+waits for as long as it has to.
 
 The grants that an aborted process has sent still count. A grant for its abandoned request is
 allowed, and counts for nothing. An abort during an investigation could make it see a deadlock that

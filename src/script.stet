@@ -99,7 +99,7 @@ pub fn parse(text: Str) -> Script {
       fail ScriptError { line_number, message: "a line has to end with LF or CR LF" }
     }
 
-    words = line.cut('#').0.words().list()
+    words = words_before_comment(line)
     if words.is_empty() { continue }
     action = parse_action(words[0], words[1..], edit names) catch mistake {
       fail ScriptError { line_number, message: mistake.message }
@@ -118,7 +118,18 @@ pub fn parse(text: Str) -> Script {
   Script { names, steps, protected: Set.of(protected) }
 }
 
-// It does if it has no investigation, or has a request below its last one.
+// A comment begins only at the start of a word, so that "db#1" can't pass for db.
+fn words_before_comment(line: Str) -> List<Str> {
+  var words = List<Str>()
+  for word in line.words() {
+    if word.starts_with("#") { break }
+    words.push(word)
+  }
+
+  words
+}
+
+// A script needs one if it has no investigation, or has a request below its last.
 fn needs_final_investigation(steps: [Step]) -> Bool {
   last = steps.last_where(step => step.action is :request(_, _, _) | :investigate(_) | :resolve(_))
   last?.action is none | some(:request(_, _, _))
