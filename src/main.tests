@@ -839,3 +839,38 @@ test "a # inside a name doesn't turn it into another process" with scenarios {
     `line 1: "db#1" isn't a name: use letters, digits, _, - and .`,
   )
 }
+
+test "a stray word doesn't hide a deadlock" with scenarios {
+  (helpers, word) = each(
+    ("b or c", "or"),
+    ("b OR c", "OR"),
+    ("b and c", "and"),
+    ("b c delay 50", "delay"),
+    ("b c -- a remark", "--"),
+  )
+
+  expect_error(
+    "request a 1 of {helpers}\nrequest b 1 of a\nrequest c 1 of a\n",
+    "line 1: \"{word}\" can't be a name",
+  )
+}
+
+test "a stray word ranks as a line that can't be read" with scenarios {
+  expect_error(
+    "investigate nobody\nrequest a 1 of b -- slow\nrequest b 1 of a\n",
+    `line 2: "--" can't be a name`,
+  )
+}
+
+test "names that only look like stray words are good, and so is any comment" with scenarios {
+  script_text = """
+    #no request follows the investigation
+    request order 1 of delay2 #1 or #2
+    request _x 1 of _x
+    investigate order
+    grant delay2 to order delay 50
+    # request delay2 1 of order
+    """
+
+  expect_answer(script_text, 0, "investigation by order (line 4): no deadlock")
+}
