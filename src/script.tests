@@ -186,3 +186,37 @@ test "a # begins a comment at the start of a word, and is refused anywhere else"
     }
   }
 }
+
+fn check_stray(word: Str) {
+  for slot in name_slots + ["cut @ @", "heal @ @", "request @ 1 of @ @", "request a 9 of b @"] {
+    expect complaint(slot.replace("@", word)) == "\"{word}\" can't be a name"
+  }
+}
+
+fn check_good(name: Str) {
+  for slot in name_slots { expect complaint(slot.replace("@", name)) is none }
+}
+
+test "a joining word is refused wherever a name is expected, in any mix of capitals" {
+  var word = ""
+  for byte in each("and", "or", "of", "delay").bytes { word.push_char(Char(each(byte, byte - 32))) }
+
+  check_stray(word)
+  for longer in ["{word}2", "x{word}", "{word}{word}", "_{word}", "{word}.", "{word}é"] {
+    check_good(longer)
+  }
+
+  check_good(word[1..])
+}
+
+test "and so is a word that has no letter or digit" {
+  word = each("_", "-", ".") + each("", "_", "-", ".") + each("", "_", "-", ".", "-----")
+  check_stray(word)
+  for extra in ["x", "7", "é"] {
+    for name in ["{word}{extra}", "{extra}{word}", "{word}{extra}{word}"] { check_good(name) }
+  }
+}
+
+test "the language's other words are still good names" {
+  check_good(each(Keyword.all.map(keyword => copy keyword.name) + ["to", "50"]))
+}
