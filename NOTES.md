@@ -55,8 +55,8 @@
 - A line that could never run is an error, and then no verdict or trace is printed.
 - Only one error is reported: the first line that can't be read, or else the first that can't run.
   A name that no request has is of the second kind, so a refused grant above it comes first. Within
-  a line, the name is checked before any waiting. A word in a `protect` line that couldn't be a name
-  is of the first kind, as in a `cut`.
+  a line, the name is checked before any waiting. A word that can't be a name, such as `or` or
+  `db#1`, is of the first kind, in any line.
 - A way out is for the deadlock that the verdict describes. A request that's made after the
   `investigate` line may call for more victims. No line overlaps a `resolve`, so its own are enough.
 - An abort sends no packet, and the abandoned request is still resent until it's confirmed.

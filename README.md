@@ -127,6 +127,14 @@ Names are case-sensitive, and are made of letters, digits, `_`, `-` and `.`. A n
 mark, as in many Hindi and Thai words, is refused, since two spellings that look alike would pass
 for two processes.
 
+`and`, `or`, `of` and `delay`, in any mix of capitals, can't be names, and nor can a word made only
+of `_`, `-` and `.`:
+
+    anytwo: line 1: "or" can't be a name
+
+**Any other stray word still passes for a running helper,** as `then` does in
+`request a 1 of b then c`.
+
 ## How it works
 
 The method is Bracha and Toueg's. A node freezes a view of its request, and of the grants that it

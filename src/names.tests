@@ -4,7 +4,7 @@ import ./network { Conditions }
 import ./script { ScriptError }
 import ./simulation
 
-const names: List<Text> = ["web", "Web", "db", "db2", "everyone", "of", "1"]
+const names: List<Text> = ["web", "Web", "db", "db2", "everyone", "to", "1"]
 
 // Nobody requests twice, and no script has both cuts and aborts, so only a name can be at fault.
 fn draw_lines(edit rng: Rng, has_aborts: Bool) -> List<Text> {

@@ -161,6 +161,7 @@ fn parse_action(first: Str, rest: [Str], edit names: Set<Text>) -> Action {
     (:wait, []) => :wait(none)
     (:wait, [ticks]) => :wait(parse_ticks(ticks))
     (:cut | :heal, [one, other]) if one == other => {
+      refuse_stray(one)
       fail Mistake { message: "a link joins two different processes" }
     }
     (:cut, [one, other]) => :cut(identify(one, edit names), identify(other, edit names))
@@ -212,8 +213,17 @@ fn identify(name: Str, edit names: Set<Text>) -> ProcessId {
 
 // Most punctuation is refused, so that "b, c" can't quietly create a running process called "b,".
 fn check_name(name: Str) {
+  refuse_stray(name)
   if not name.char_list().all(is_name_char) {
     fail Mistake { message: "\"{name}\" isn't a name: use letters, digits, _, - and ." }
+  }
+}
+
+// In "b or c" or "b -- a remark", such a word would be a running helper, and could hide a deadlock.
+fn refuse_stray(word: Str) {
+  if word.lower_ascii() is "and" | "or" | "of" | "delay"
+      or word.bytes.all(byte => byte is '_' | '-' | '.') {
+    fail Mistake { message: "\"{word}\" can't be a name" }
   }
 }
 

@@ -48,7 +48,7 @@ fn complaint(line: Str) -> Text? {
 }
 
 expect parse("wait\n\nwait a bit") fails ScriptError { line_number: 3, .. }
-expect complaint("request of 1 of to wait") is none
+expect complaint("request grant 1 of to wait") is none
 
 expect complaint("ask a")
   == `"ask" isn't one of request, grant, investigate, wait, cut, heal, abort, resolve, protect`
