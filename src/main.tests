@@ -874,3 +874,64 @@ test "names that only look like stray words are good, and so is any comment" wit
 
   expect_answer(script_text, 0, "investigation by order (line 4): no deadlock")
 }
+
+test "the output says which victims were protected" with scenarios {
+  script_text = """
+    request a 1 of b
+    request b 1 of a
+    request c 1 of d
+    request d 1 of c
+    request e 1 of e
+    protect e d b a
+    resolve
+    """
+
+  expect_answer(script_text, 1, """
+    investigation of everyone (line 7): 5 processes deadlocked
+      a is 1 reply short: it needs 1 of 1, and 1 can never come
+        from b
+      b is 1 reply short: it needs 1 of 1, and 1 can never come
+        from a
+      c is 1 reply short: it needs 1 of 1, and 1 can never come
+        from d
+      d is 1 reply short: it needs 1 of 1, and 1 can never come
+        from c
+      e is 1 reply short: it needs 1 of 1, and 1 can never come
+        from e
+      core: a, b
+      core: c, d
+      core: e
+      aborted: b, c, e
+      despite protection: b, e
+    """)
+}
+
+test "a way out says which of its victims are protected too" with scenarios {
+  script_text = """
+    protect a b
+    request a 1 of b
+    request b 1 of a
+    resolve
+    request b 1 of a
+    # b has retried too soon
+    """
+
+  expect_explained(script_text, 1, """
+    investigation of everyone (line 4): 2 processes deadlocked
+      a is 1 reply short: it needs 1 of 1, and 1 can never come
+        from b
+      b is 1 reply short: it needs 1 of 1, and 1 can never come
+        from a
+      core: a, b
+      aborted: b
+      despite protection: b
+    investigation of everyone (line 7): 2 processes deadlocked
+      a is 1 reply short: it needs 1 of 1, and 1 can never come
+        from b
+      b is 1 reply short: it needs 1 of 1, and 1 can never come
+        from a
+      core: a, b
+      way out: abort b
+      despite protection: b
+    """)
+}
