@@ -935,3 +935,54 @@ test "a way out says which of its victims are protected too" with scenarios {
       despite protection: b
     """)
 }
+
+// The output as it should be, going by its own lists of victims.
+fn with_right_warnings(output: Str, protected_names: [Text]) -> Text {
+  var text = ""
+  for line in output.lines() {
+    if line.contains("despite") { continue }
+    text.add("{line}\n")
+    victims = line.strip_prefix("  aborted: ") else line.strip_prefix("  way out: abort ") else ""
+    warned = victims.split_text(", ").filter(name => protected_names.has(name))
+    if not warned.is_empty() { text.add("  despite protection: {warned.join(", ")}\n") }
+  }
+
+  text
+}
+
+// Returns the output.
+fn check_warnings(seed: Int) -> Text {
+  var rng = random.stream(seed, 1)
+  protected_count = rng.between(1, holdups.names.size)
+  protected_names = rng.sample(holdups.names, protected_count)
+  var lines = holdups.draw_lines(seed).filter(line => not line.starts_with("cut"))
+  for edit line in lines {
+    if rng.chance(0.3) { line = line.replace("investigate", "resolve") }
+  }
+
+  for name in protected_names { lines.insert(rng.between(0, lines.size), "protect {name}") }
+  result = run_command(if rng.chance(0.7) { "--explain" } else { "" }, input: lines.join("\n"))
+  expect result.stderr == ""
+  expect result.stdout == with_right_warnings(result.stdout, protected_names)
+  result.stdout
+}
+
+test "under any list of victims come just those of them that are protected" with scenarios {
+  with_tool(() => {
+    output = List.filled_by(300, seed => check_warnings(seed)).join("")
+
+    // Each kind of list has been seen both with a warning and without.
+    lines = output.lines()
+    for label in ["  aborted:", "  way out:"] {
+      warned = List
+        .filled_by(lines.size - 1, at => at)
+        .filter(at => lines[at].starts_with(label))
+        .map(at => lines[at + 1].contains("despite"))
+      expect warned.has(true) and warned.has(false)
+    }
+  })
+}
+
+test "and just those come, from any seed" (seed: u32) with scenarios {
+  with_tool(() => { _ = check_warnings(seed) })
+}
