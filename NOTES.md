@@ -1,10 +1,7 @@
 # Notes
 
 ## Open questions
-- What if protected processes are deadlocked among themselves, as in `protect a b` when a and b wait
-  for each other? Passing them all over would leave them deadlocked, against rule 10. So today one
-  of them is a victim after all (rule 16), and is printed like any other. Should a `resolve` leave
-  such a deadlock standing instead, and say so?
+None.
 
 ## Rules that must always hold
 1. A process that could gather enough grants is never declared deadlocked, even in a circle of waits.
@@ -25,12 +22,13 @@
 12. A `from` line lists exactly the replies that are counted above it.
 13. An explanation comes from that investigation's reports alone, and takes no extra packets.
 14. A grant for an abandoned request counts for nothing. Those that an aborted process sent still do.
-15. Protection affects only the choice of victims. It covers the whole script, and its line takes no
-    time, sends nothing and doesn't count for the order of names.
+15. Protection affects only the choice of victims, and the warning of rule 19. It covers the whole
+    script, and its line takes no time, sends nothing and doesn't count for the order of names.
 16. A protected process is a victim only if it's in a deadlock of protected processes alone, which
     would last even if every other process were aborted.
 17. Every request is followed by an investigation, typed or added.
 18. No word is cut short. It's read whole, refused whole, or is part of a comment.
+19. No protected process is a victim without the output saying so.
 
 ## Other rules
 - A deadlocked process gets both numbers: how many replies short it is, and how many can never come.
@@ -59,6 +57,8 @@
   `db#1`, is of the first kind, in any line.
 - A way out is for the deadlock that the verdict describes. A request that's made after the
   `investigate` line may call for more victims. No line overlaps a `resolve`, so its own are enough.
+- An `abort` line prints nothing, even for a protected process. The script chose it, so it's no
+  victim.
 - An abort sends no packet, and the abandoned request is still resent until it's confirmed.
 - Granting an abandoned request that can't reach its helper is an error, as for any other request.
 - Once an aborted process asks a helper again, that helper's `grant` lines answer the new request.

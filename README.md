@@ -75,6 +75,12 @@ with `way out: abort cache`.
 - **If protected processes are deadlocked among themselves, some of them are victims after all,**
   since no other abort could free them. Then every member of every core starts as a victim, and the
   protected ones take their turns to be spared before the rest.
+- Whenever some victims are protected, one more line lists just those, under `aborted:` or
+  `way out:`:
+
+      aborted: b, c, e
+      despite protection: b, e
+
 - Protection covers the whole script, wherever the line stands. Several lines add up, and repeating
   a name is harmless. The line sends nothing, isn't an investigation, and doesn't count for the
   order in which processes are first named.
@@ -228,7 +234,8 @@ These hold for the deadlock that a verdict describes. The claims are in src/expl
   processes can wait for each other, and on drawn deadlocks of up to 24, each with nobody
   protected and with a drawn set that is.
 - That the processes which are passed over are those in the script's `protect` lines, and that those
-  lines change nothing in the output or the trace but the victims.
+  lines change nothing in the output or the trace but the victims and the `despite protection` line.
+  That this line lists just the victims who are protected.
 - Who is listed as owing a reply when there's no verdict, and which cut links are listed. Those are
   compared with the packets that the network carried.
 - Reading scripts, the printed output, including how many replies short a process is, and the exit

@@ -781,6 +781,7 @@ test "a protected process is a victim only in a deadlock that no other abort cou
       core: a, b, c
       core: x, y
       aborted: b, x
+      despite protection: b
     investigation of everyone (line 7): no deadlock
     """)
 }
@@ -803,7 +804,8 @@ fn check_protection(seed: Int) -> Bool {
 }
 
 fn without_victims(output: Str) -> List<Text> {
-  output.lines().map(line => copy line.cut_text("way out: abort ").0)
+  lines = output.lines().filter(line => not line.starts_with("  despite protection: "))
+  lines.map(line => copy line.cut_text("way out: abort ").0)
 }
 
 test "wherever its lines stand, protection changes nothing but the victims" with scenarios {

@@ -49,8 +49,14 @@ fn describe_finding(finding: Finding) -> Text {
 }
 
 fn describe_explanation(explanation: Explanation, victims_label: Str, script: Script) -> Text {
-  explanation.cores.map(core => "  core: {list_names(core, script)}\n").join("")
-    + "  {victims_label} {list_names(explanation.victims, script)}\n"
+  var text = explanation.cores.map(core => "  core: {list_names(core, script)}\n").join("")
+  text.add("  {victims_label} {list_names(explanation.victims, script)}\n")
+  protected = explanation.victims.filter(id => script.protected.has(id))
+  if not protected.is_empty() {
+    text.add("  despite protection: {list_names(protected, script)}\n")
+  }
+
+  text
 }
 
 fn list_names(ids: [ProcessId], script: Script) -> Text {

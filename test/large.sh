@@ -74,6 +74,11 @@ check_way_out 1 2
 seq 0 19999 | sed 's/^/protect p/' >> script
 check 1 20000 --explain
 check_way_out 1 2
+victims=$(sed -n 's/^  way out: abort //p' out)
+if [ "$(tail -n 1 out)" != "  despite protection: $victims" ]; then
+  echo "the protected victims weren't listed"
+  exit 1
+fi
 
 # A protected hub that needs all of 20,000 helpers, so that each of those is a victim in its place.
 awk 'BEGIN {
