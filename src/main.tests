@@ -988,3 +988,16 @@ test "under any list of victims come just those of them that are protected" with
 test "and just those come, from any seed" (seed: u32) with scenarios {
   with_tool(() => { _ = check_warnings(seed) })
 }
+
+test "all that piled up behind a link gets through at its last heal" with scenarios {
+  round = "cut a d\nrequest a 2 of b c d\ngrant b to a\ngrant c to a\ninvestigate a\nheal a d\n"
+  ending = "grant d to a\nrequest a 1 of d\nrequest d 1 of a\ninvestigate a\n"
+  expect_output("", round.repeat(3) + ending, 1, """
+    investigation by a (line 5): no deadlock
+    investigation by a (line 11): no deadlock
+    investigation by a (line 17): no deadlock
+    investigation by a (line 22): 2 processes deadlocked
+      a is 1 reply short: it needs 1 of 1, and 1 can never come
+      d is 1 reply short: it needs 1 of 1, and 1 can never come
+    """)
+}

@@ -64,3 +64,17 @@ type Share = Int where 0 <= it <= crowd_size
 test "whatever that past was" (client_count: Share, needed: Share, arrived: Share) {
   check_cost(client_count, max(needed, 1), arrived)
 }
+
+// d is out of reach in every round, so what's sent to it piles up.
+fn flapping_link(round_count: Size, before_heal: Str) -> List<Text> {
+  List.filled(
+    round_count,
+    "cut a d\nrequest a 2 of b c d\ngrant b to a\ngrant c to a\n{before_heal}\nheal a d",
+  )
+}
+
+test "cutting and healing a link twice as often takes about twice the packets" {
+  before_heal = each("investigate a", "", "investigate a\nwait", "wait")
+  expect packet_count(flapping_link(400, before_heal))
+    < packet_count(flapping_link(200, before_heal)) * 5 / 2
+}

@@ -390,3 +390,10 @@ test "a protect line's names are checked in its turn, as a cut's are" {
   expect refusal("request a 1 of b\n{keyword} d c\nabort c") == "2: no request names d"
   expect refusal("{keyword} a c\nwait a bit") == "2: expected wait [TICKS]"
 }
+
+test "a heal that's followed at once by a cut releases nothing, unless a wait is between them" {
+  healed = "request a 1 of b\nwait\ncut a b\ngrant b to a\nheal a b\n"
+  expect refusal("{healed}cut a b\nrequest a 1 of c")
+    == "7: a is still waiting for grants, so it can't request or grant"
+  expect refusal("{healed}{each("wait", "wait 0", "wait 1")}\ncut a b\nrequest a 1 of c") is none
+}
