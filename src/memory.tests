@@ -1,4 +1,5 @@
 // How much memory a run takes. Freed memory counts too, so a needless copy can't hide.
+import random
 import sim
 import ./network { Conditions }
 import ./script
@@ -78,3 +79,42 @@ test "cutting and healing a link twice as often takes about twice the packets" {
   expect packet_count(flapping_link(400, before_heal))
     < packet_count(flapping_link(200, before_heal)) * 5 / 2
 }
+
+// Things to do while a can't reach d or e. Each leaves everyone able to proceed.
+const outage_steps: List<Text> = [
+  "request a 2 of b c d\ngrant b to a\ngrant c to a",
+  "request d 1 of a b\ngrant b to d",
+  "request b 1 of c\ngrant c to b",
+  "grant a to e",
+  "grant a to e delay 15",
+  "grant a to e delay 1000000",
+  "investigate a",
+  "investigate d",
+  "investigate",
+  "wait 0",
+  "wait 3",
+  "wait",
+  "heal a d\ncut d a",
+  "heal e a\ngrant a to e\ncut a e",
+]
+
+// Plays one drawn round over and over, and then leaves the links healed or cut.
+fn check_flapping(seed: Int) {
+  var rng = random.new(seed)
+  step_count = rng.between(1, 6)
+  round = "cut a d\ncut a e\n{rng.sample(outage_steps, step_count).join("\n")}\nheal a d\nheal a e"
+  opening = "request e 1 of a b c d\ngrant a to e\nwait {rng.below(30)}"
+
+  // The last grants have to land first, or their luck decides how far every stalled probe goes.
+  ending = "cut a d\ncut a e\nwait\n" + if rng.chance(0.5) { "heal a d\nheal a e" } else { "" }
+  short = [opening] + List.filled(60, round) + [ending]
+  long = [opening] + List.filled(240, round) + [ending]
+  expect packet_count(long) < packet_count(short) * 5
+  expect bytes_to_play(long) < bytes_to_play(short) * 5
+}
+
+test "whatever is in the rounds, four times as many take about four times the work" {
+  check_flapping(each(0..100))
+}
+
+test "and so they do from any seed" (seed: u32) { check_flapping(seed) }
