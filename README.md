@@ -110,6 +110,14 @@ Lines take no time, so an investigation overlaps the lines after it unless you `
 process can't request or grant, and a helper can't grant a request before it arrives, so such a line
 waits for as long as it has to.
 
+After a `heal`, the messages that the cut stopped are resent as soon as some line waits. So **a
+`heal` that's followed at once by a `cut` of that link releases nothing,** unless a `wait` stands
+between them. The trace may leave out resends that would only be lost on a cut link.
+
+Cutting and healing a link over and over takes time in proportion to the rounds. The exception is a
+bare `wait 0` between each `heal` and the next `cut`, which takes time by the square: everything is
+really sent again in each round, and no receipt can come back.
+
 The grants that an aborted process has sent still count. A grant for its abandoned request is
 allowed, and counts for nothing. An abort during an investigation could make it see a deadlock that
 never was, so the line first waits until every earlier investigation has its verdict. If some never
@@ -242,5 +250,7 @@ These hold for the deadlock that a verdict describes. The claims are in src/expl
   codes. The command's whole output is compared with the model's on drawn scripts, and test/large.sh
   runs 20,000 processes.
 - Which mistyped name is reported, and that a script without one isn't refused for its names.
+- That repeated cuts and heals take packets and memory in proportion to the rounds, and that
+  skipping the resends that a cut would lose changes nothing else.
 - That an investigation takes memory in proportion to its own packets, however many grants and
   helpers the processes that it reaches have had.

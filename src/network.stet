@@ -37,8 +37,24 @@ pub fn Link.new(one: ProcessId, other: ProcessId) -> Link {
   Link { low: min(one, other), high: max(one, other) }
 }
 
-// A message that met a cut link. It isn't resent before the end of its delay, if it has one.
-type Stopped { message: Message, departure: Time }
+// What has met a cut link.
+type Stopped =
+  | single(Message, departure: Time)  // It isn't resent before the end of its delay, if it has one.
+  | batch(Deque<Message>)             // A heal released these, but the link was cut again first.
+
+type Cut {
+  stopped: List<Stopped> = [],
+  receipt_count: Size,  // The link's count when the cut began.
+}
+
+// The timers that a heal has made due at once. They take their turn among the events as one, so
+// that another cut can stop them all in one step, however many have piled up.
+type Release {
+  link: Link,
+  messages: Deque<Message>,
+  receipt_count: Size,  // That of the cut which it ended.
+  order: Size,
+}
 
 pub type Network {
   conditions: Conditions,
@@ -52,7 +68,9 @@ pub type Network {
   scheduled_count: Size = 0,
   // Each cut link, with the messages whose timers are stopped until it heals. Resending those would
   // be in vain, and so the queue runs empty exactly when nothing more can get through.
-  cuts: Map<Link, List<Stopped>> = Map(),
+  cuts: Map<Link, Cut> = Map(),
+  releases: Deque<Release> = Deque(),
+  receipt_counts: Map<Link, Size> = Map(),  // How many have arrived since each link's first cut.
 }
 
 pub fn Network.new(conditions: Conditions) -> Network {
@@ -77,12 +95,36 @@ pub fn Network.send(edit self, packet: Packet, delay: Ticks = 0) {
 
 pub fn Network.cut(edit self, one: ProcessId, other: ProcessId) {
   link = Link(one, other)
-  if not @cuts.has(link) { @cuts[link] = [] }
+  receipt_count = @receipt_counts.get_or_insert(link, 0)
+  if not @cuts.has(link) { @cuts[link] = Cut { receipt_count } }
 }
 
 pub fn Network.heal(edit self, one: ProcessId, other: ProcessId) {
-  stopped = @cuts.swap_remove(Link(one, other)) else return
-  for each in stopped { @schedule(max(@now, each.departure), :timer(each.message)) }
+  link = Link(one, other)
+  Cut { stopped, receipt_count } = @cuts.swap_remove(link) else return
+  var messages = Deque<Message>()
+  for each in take stopped {
+    match take each {
+      :single(message, departure) if departure > @now => @schedule(departure, :timer(message))
+      :single(message, _) => messages.push_back(message)
+      :batch(batch) => messages = joined(messages, batch)
+    }
+  }
+
+  if messages.is_empty() { return }
+  @scheduled_count += 1
+  @releases.push_back(Release { link, messages, receipt_count, order: @scheduled_count })
+}
+
+// Only the shorter one's messages are moved, so a long batch costs nothing more for each round.
+fn joined(take front: Deque<Message>, take back: Deque<Message>) -> Deque<Message> {
+  if front.size < back.size {
+    while front.pop_back() is some(message) { back.push_front(message) }
+    return back
+  }
+
+  while back.pop_front() is some(message) { front.push_back(message) }
+  front
 }
 
 pub fn Network.is_cut(self, link: Link) -> Bool { @cuts.has(link) }
@@ -90,6 +132,8 @@ pub fn Network.is_cut(self, link: Link) -> Bool { @cuts.has(link) }
 // Moves the clock to the next event and returns it. If the deadline comes first, the clock stops
 // there.
 pub fn Network.advance(edit self, deadline: Time? = none) -> Event? {
+  while @is_release_next() and @releases.pop_front() is some(release) { @carry_out(release) }
+
   is_timer_first = @timers.first() is some(timer)
     and not (@queue.peek() is some(other) and is_earlier(other, timer))
   due = if is_timer_first { @timers.first()?.at } else { @queue.peek()?.at }
@@ -100,13 +144,43 @@ pub fn Network.advance(edit self, deadline: Time? = none) -> Event? {
 
   next = try if is_timer_first { @timers.pop_front() } else { @queue.pop(is_earlier) }
   @now = next.at
-  if next.event is :arrival(packet) { @record(packet, :delivered) }
+  if next.event is :arrival(packet) {
+    @record(packet, :delivered)
+    if packet is :receipt(message)
+        and edit @receipt_counts.get(Link(message.from, message.to)) is some(count) {
+      count += 1
+    }
+  }
+
   next.event
 }
 
+// A release is due at the tick of its heal, so the clock never moves while there is one.
+fn Network.is_release_next(self) -> Bool {
+  release = @releases.first() else return false
+  turn = (@now, release.order)
+  not (@timers.first() is some(timer) and (timer.at, timer.order) < turn)
+    and not (@queue.peek() is some(other) and (other.at, other.order) < turn)
+}
+
+// If the link is cut again, each message would only be resent, lost and stopped, so that's skipped.
+// But a receipt may have ended one's resending, which only its sender can tell, so after any
+// receipt the timers do go off.
+fn Network.carry_out(edit self, take release: Release) {
+  has_had_receipt = @receipt_counts[release.link] > release.receipt_count
+  if not has_had_receipt and edit @cuts.get(release.link) is some(cut) {
+    cut.stopped.push(:batch(take release.messages))
+    return
+  }
+
+  while release.messages.pop_back() is some(message) {
+    @timers.push_front(Scheduled { at: @now, order: release.order, event: :timer(message) })
+  }
+}
+
 fn Network.set_timer(edit self, message: Message, link: Link, departure: Time) {
-  if edit @cuts.get(link) is some(stopped) {
-    stopped.push(Stopped { message, departure })
+  if edit @cuts.get(link) is some(cut) {
+    cut.stopped.push(:single(message, departure))
   } else if @conditions.loss < 100 {  // Total loss is like a cut that never heals.
     timer = @stamp(departure + resend_after, :timer(message))
     if departure == @now { @timers.push_back(timer) } else { @queue.push(timer, is_earlier) }

@@ -87,3 +87,102 @@ test "events come in order of time, and timers that tie in the order that they w
   expect times.size == 180 and times.is_sorted()
   expect timers == expected.sorted_by(timer => timer.0)
 }
+
+// The plain way to heal, with a timer of its own for each message.
+fn Network.heal_plainly(edit self, one: ProcessId, other: ProcessId) {
+  cut = @cuts.swap_remove(Link(one, other)) else return
+  for each in cut.stopped {
+    :single(message, departure) = each else panic("only a release makes a batch")
+    @schedule(max(@now, departure), :timer(message))
+  }
+}
+
+// A network, with ends that give receipts and resend until they get one, as nodes do.
+type Exchange { network: Network, is_plain: Bool, unconfirmed: Set<Message> = Set() }
+
+// Returns false if there's no event.
+fn Exchange.handle_next(edit self, deadline: Time? = none) -> Bool {
+  event = @network.advance(deadline) else return false
+  match event {
+    :arrival(:message(message)) => @network.send(:receipt(message))
+    :arrival(:receipt(message)) => { @unconfirmed.swap_remove(message) }
+    :timer(message) => if @unconfirmed.has(message) { @network.send(:message(message)) }
+  }
+
+  true
+}
+
+fn Exchange.heal(edit self, other: ProcessId) {
+  if @is_plain { @network.heal_plainly(a, other) } else { @network.heal(a, other) }
+}
+
+fn Exchange.deliveries(self) -> List<TraceEntry> {
+  @network.trace.filter(entry => entry.fate is :delivered)
+}
+
+// There are so few messages that one is often sent again, as a repeated grant is.
+fn Exchange.take_random_step(edit self, edit rng: Rng) {
+  other = if rng.chance(0.8) { b } else { c }
+  match rng.below(12) {
+    0..=3 => {
+      message = Message { ..numbered(rng.below(4)), to: other }
+      @unconfirmed.add(message)
+      @network.send(:message(message), delay: if rng.chance(0.2) { rng.below(30) } else { 0 })
+    }
+    4 => @network.cut(a, other)
+    5 => @heal(other)
+    6..=8 => {
+      @heal(other)
+      @network.cut(a, other)
+    }
+    9 => {
+      // A line that waits for a packet may end partway through a tick.
+      delivered_count = @deliveries().size
+      while @deliveries().size == delivered_count and @handle_next() {}
+    }
+    else => {
+      deadline = @network.now + rng.below(8)
+      while @handle_next(deadline) {}
+    }
+  }
+}
+
+fn play_exchange(seed: Int, is_plain: Bool) -> Exchange {
+  var rng = random.stream(seed, 1)
+  conditions = Conditions { seed, loss: rng.below(30), repeat: rng.below(100), is_traced: true }
+  var exchange = Exchange { network: Network(conditions), is_plain }
+  for _ in 0..80 { exchange.take_random_step(edit rng) }
+  for other in [b, c] { exchange.heal(other) }
+  while exchange.handle_next() {}
+  exchange
+}
+
+// Returns how many resends were skipped.
+fn check_against_plain_heals(seed: Int) -> Int {
+  real = play_exchange(seed, is_plain: false)
+  plain = play_exchange(seed, is_plain: true)
+  expect real.deliveries() == plain.deliveries() and real.network.now == plain.network.now
+  expect real.unconfirmed.is_empty()
+
+  // All that's missing from the trace is further losses of messages that it has shown as lost.
+  var matched_count = 0
+  for entry in plain.network.trace {
+    if real.network.trace.get(matched_count) == entry {
+      matched_count += 1
+    } else {
+      expect entry.fate is :lost and entry.packet is :message(_)
+      expect real.network.trace[..matched_count].any(earlier => {
+        earlier.fate is :lost and earlier.packet == entry.packet
+      })
+    }
+  }
+
+  expect matched_count == real.network.trace.size
+  plain.network.trace.size - matched_count
+}
+
+test "skipping the resends that a cut would lose changes nothing else" {
+  expect List.filled_by(500, seed => check_against_plain_heals(seed)).sum() > 0
+}
+
+test "and changes nothing else from any seed" (seed: u32) { _ = check_against_plain_heals(seed) }

@@ -118,3 +118,22 @@ if grep -q '^  aborted: q' out; then
   echo "a protected process was aborted"
   exit 1
 fi
+
+# 20,000 rounds of cutting and healing one link. Takes the lines that come before each heal, and the
+# number of verdicts to expect.
+check_flapping() {
+  awk -v lines="$1" 'BEGIN {
+    for (i = 0; i < 20000; i++)
+      printf "cut a d\nrequest a 2 of b c d\ngrant b to a\ngrant c to a\n%s\nheal a d\n", lines
+  }' > script
+  check 0 0
+  verdicts=$(grep -c ': no deadlock$' out)
+  if [ "$verdicts" != "$2" ]; then
+    echo "expected $2 verdicts, but got $verdicts"
+    exit 1
+  fi
+}
+
+check_flapping 'investigate a' 20000
+check_flapping 'investigate a\nwait' 20000
+check_flapping '' 1
