@@ -215,8 +215,8 @@ These hold for the deadlock that a verdict describes. The claims are in src/expl
 
 ### Where the proofs stop
 
-- Apart from those two, they don't cover reading the script, playing it on the nodes or printing the
-  answer. So what the command prints also depends on the parts that are only tested, below.
+- Apart from the two rules on scripts, they don't cover reading the script, playing it on the nodes
+  or printing the answer. So what's printed also depends on the parts that are only tested, below.
 - They suppose that the network delivers only packets that were sent, each to its recipient. That
   the simulator does so, and really resends when a node asks it to, is tested.
 - They suppose that nobody is aborted during an investigation. That `abort` and `resolve` wait for
@@ -243,7 +243,9 @@ These hold for the deadlock that a verdict describes. The claims are in src/expl
   protected and with a drawn set that is.
 - That the processes which are passed over are those in the script's `protect` lines, and that those
   lines change nothing in the output or the trace but the victims and the `despite protection` line.
-  That this line lists just the victims who are protected.
+- That the `despite protection` line lists just the victims who are protected.
+- That no word is cut short, which words can't be names, and that the final `investigate` is added
+  only when it's due.
 - Who is listed as owing a reply when there's no verdict, and which cut links are listed. Those are
   compared with the packets that the network carried.
 - Reading scripts, the printed output, including how many replies short a process is, and the exit
