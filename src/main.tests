@@ -1001,3 +1001,93 @@ test "all that piled up behind a link gets through at its last heal" with scenar
       d is 1 reply short: it needs 1 of 1, and 1 can never come
     """)
 }
+
+test "a script with CR LF line ends is read from a file in a folder" with scenarios {
+  script_text = "# b has granted\r\nrequest a 1 of b\r\ngrant b to a delay 100000\r\n"
+    + "request b 1 of a\r\ninvestigate a\r\ninvestigate b\r\n"
+  scenarios.run(main, autostart: false, files: [("jobs/transit.txt", script_text)], () => {
+    expect run_command("jobs/transit.txt --seed 9 --loss 40") == CommandResult {
+      stdout: "investigation by a (line 5): no deadlock\n"
+        + "investigation by b (line 6): no deadlock\n",
+    }
+  })
+}
+
+test "the trace leaves out the resends of a heal that's followed at once by a cut" with scenarios {
+  script_text = """
+    cut a b
+    request a 1 of b
+    heal a b
+    cut a b
+    wait 2
+    investigate a
+    heal a b
+    cut a b
+    wait 3
+    heal a b
+    """
+
+  expect_output("--trace --loss 100", script_text, 3, """
+        0 a -> b: request 1 (lost)
+        2 a -> b: notify [a #1] (lost)
+        5 a -> b: request 1 (lost)
+        5 a -> b: notify [a #1] (lost)
+    investigation by a (line 6): no verdict, as probes to b are unanswered
+    """)
+}
+
+test "a grant gets through between a heal and a cut only if the script waits there" with scenarios {
+  healed = "request a 1 of b\nwait\ncut a b\ngrant b to a\nheal a b\n"
+  rest = "cut a b\nrequest a 1 of c\n"
+  if each(false, true) {
+    expect_output(
+      "",
+      "{healed}wait 0\n{rest}",
+      0,
+      "investigation of everyone (line 9): no deadlock",
+    )
+  } else {
+    expect_error(
+      healed + rest,
+      "line 7: a is still waiting for grants, so it can't request or grant",
+    )
+  }
+}
+
+test "a link from a word to itself is refused for that, unless it's a stray word" with scenarios {
+  (word, message) = each(
+    ("Delay", `"Delay" can't be a name`),
+    ("a", "a link joins two different processes"),
+    ("db#1", "a link joins two different processes"),
+  )
+
+  expect_error("request a 1 of b\n{each("cut", "heal")} {word} {word}\n", "line 2: {message}")
+}
+
+test "one cut link withholds the verdict on everyone, and leaves nothing to explain"
+    with scenarios {
+  expect_explained("request a 1 of b\nrequest b 1 of a\nrequest x 1 of y\nwait\ncut x y\n", 3, """
+    investigation of everyone (line 6): no verdict, as probes to x are unanswered
+      the link between x and y is cut
+    """)
+}
+
+test "a late grant answers the waiter's latest request of that helper" with scenarios {
+  script_text = """
+    request a 2 of b c d
+    grant b to a
+    grant c to a
+    request a 1 of d
+    grant d to a
+    request d 1 of a
+    """
+
+  expect_output("-", script_text, 0, "investigation of everyone (line 7): no deadlock")
+}
+
+test "a refused grant is reported before a mistyped name below it" with scenarios {
+  expect_error(
+    "request web 1 of db\ngrant cache to web\nprotect typo\n",
+    "line 2: web hasn't asked cache",
+  )
+}
