@@ -1,6 +1,7 @@
 // A simulated network that delays, reorders, loses and repeats packets, and keeps the senders'
 // resend timers. The same seed always gives the same run.
 import random { Rng }
+import ./agenda { Agenda, Ticks, Time }
 import ./node { Message, Packet }
 import ./request { ProcessId }
 
@@ -9,8 +10,6 @@ const resend_after = 2 * max_latency + 1  // Just longer than the slowest round 
 const max_repeat_latency = 100  // A repeat may come long after the original was dealt with.
 
 pub type Percent = Int where 0 <= it <= 100
-pub type Ticks = Int where it >= 0
-pub type Time = i128  // This is wide enough to add up any script's Ticks.
 
 pub data Conditions {
   seed: Int = 1,
@@ -24,11 +23,8 @@ pub type Event = arrival(Packet) | timer(Message)
 pub type Fate = delivered | lost
 pub data TraceEntry { at: Time, packet: Packet, fate: Fate }
 
-type Scheduled { at: Time, order: Size, event: Event }
-
-fn is_earlier(one: Scheduled, other: Scheduled) -> Bool {
-  (one.at, one.order) < (other.at, other.order)
-}
+// What the agenda holds. The network deals with a release itself, and passes the rest on as events.
+type Scheduled = arrival(Packet) | timer(Message) | release(Release)
 
 // A link carries packets both ways.
 pub type Link { pub readonly low: ProcessId, pub readonly high: ProcessId }
@@ -53,23 +49,17 @@ type Release {
   link: Link,
   messages: Deque<Message>,
   receipt_count: Size,  // That of the cut which it ended.
-  order: Size,
 }
 
 pub type Network {
   conditions: Conditions,
   rng: Rng,
-  pub readonly now: Time = 0,
   pub readonly trace: List<TraceEntry> = [],
-  queue: Heap<Scheduled> = Heap(),
-  // The timers of messages without a delay. These run out in the order that they're set, so they
-  // can skip the heap, where much of a run's time goes.
-  timers: Deque<Scheduled> = Deque(),
-  scheduled_count: Size = 0,
+  agenda: Agenda<Scheduled> = Agenda(),
+  released: Deque<Message> = Deque(),  // Their timers are going off, ahead of the agenda.
   // Each cut link, with the messages whose timers are stopped until it heals. Resending those would
-  // be in vain, and so the queue runs empty exactly when nothing more can get through.
+  // be in vain, and so the agenda runs empty exactly when nothing more can get through.
   cuts: Map<Link, Cut> = Map(),
-  releases: Deque<Release> = Deque(),
   receipt_counts: Map<Link, Size> = Map(),  // How many have arrived since each link's first cut.
 }
 
@@ -77,9 +67,11 @@ pub fn Network.new(conditions: Conditions) -> Network {
   Network { conditions, rng: random.new(conditions.seed) }
 }
 
+pub fn Network.now(self) -> Time { @agenda.now }
+
 // A packet with a delay spends that much longer in transit, and isn't resent meanwhile.
 pub fn Network.send(edit self, packet: Packet, delay: Ticks = 0) {
-  departure = @now + delay
+  departure = @now() + delay
   link = Link(packet.sender(), packet.recipient())
   if packet is :message(message) { @set_timer(message, link, departure) }
   if @cuts.has(link) or @happens(@conditions.loss) {
@@ -87,9 +79,9 @@ pub fn Network.send(edit self, packet: Packet, delay: Ticks = 0) {
     return
   }
 
-  @schedule(departure + @rng.between(1, max_latency), :arrival(packet))
+  @agenda.add(departure + @rng.between(1, max_latency), :arrival(packet))
   if @happens(@conditions.repeat) {
-    @schedule(departure + @rng.between(1, max_repeat_latency), :arrival(packet))
+    @agenda.add(departure + @rng.between(1, max_repeat_latency), :arrival(packet))
   }
 }
 
@@ -105,15 +97,14 @@ pub fn Network.heal(edit self, one: ProcessId, other: ProcessId) {
   var messages = Deque<Message>()
   for each in take stopped {
     match take each {
-      :single(message, departure) if departure > @now => @schedule(departure, :timer(message))
+      :single(message, departure) if departure > @now() => @agenda.add(departure, :timer(message))
       :single(message, _) => messages.push_back(message)
       :batch(batch) => messages = joined(messages, batch)
     }
   }
 
   if messages.is_empty() { return }
-  @scheduled_count += 1
-  @releases.push_back(Release { link, messages, receipt_count, order: @scheduled_count })
+  @agenda.add(@now(), :release(Release { link, messages, receipt_count }))
 }
 
 // Only the shorter one's messages are moved, so a long batch costs nothing more for each round.
@@ -129,38 +120,27 @@ fn joined(take front: Deque<Message>, take back: Deque<Message>) -> Deque<Messag
 
 pub fn Network.is_cut(self, link: Link) -> Bool { @cuts.has(link) }
 
-// Moves the clock to the next event and returns it. If the deadline comes first, the clock stops
-// there.
+// Returns the next event, or none if there isn't one by the deadline.
 pub fn Network.advance(edit self, deadline: Time? = none) -> Event? {
-  while @is_release_next() and @releases.pop_front() is some(release) { @carry_out(release) }
-
-  is_timer_first = @timers.first() is some(timer)
-    and not (@queue.peek() is some(other) and is_earlier(other, timer))
-  due = if is_timer_first { @timers.first()?.at } else { @queue.peek()?.at }
-  if deadline is some(limit) and not (due is some(time) and time <= limit) {
-    @now = limit
-    return none
-  }
-
-  next = try if is_timer_first { @timers.pop_front() } else { @queue.pop(is_earlier) }
-  @now = next.at
-  if next.event is :arrival(packet) {
-    @record(packet, :delivered)
-    if packet is :receipt(message)
-        and edit @receipt_counts.get(Link(message.from, message.to)) is some(count) {
-      count += 1
+  loop {
+    if @released.pop_front() is some(message) { return :timer(message) }
+    match try @agenda.advance(deadline) {
+      :arrival(packet) => {
+        @note_arrival(packet)
+        return :arrival(packet)
+      }
+      :timer(message) => return :timer(message)
+      :release(release) => @carry_out(release)
     }
   }
-
-  next.event
 }
 
-// A release is due at the tick of its heal, so the clock never moves while there is one.
-fn Network.is_release_next(self) -> Bool {
-  release = @releases.first() else return false
-  turn = (@now, release.order)
-  not (@timers.first() is some(timer) and (timer.at, timer.order) < turn)
-    and not (@queue.peek() is some(other) and (other.at, other.order) < turn)
+fn Network.note_arrival(edit self, packet: Packet) {
+  @record(packet, :delivered)
+  if packet is :receipt(message)
+      and edit @receipt_counts.get(Link(message.from, message.to)) is some(count) {
+    count += 1
+  }
 }
 
 // If the link is cut again, each message would only be resent, lost and stopped, so that's skipped.
@@ -173,32 +153,24 @@ fn Network.carry_out(edit self, take release: Release) {
     return
   }
 
-  while release.messages.pop_back() is some(message) {
-    @timers.push_front(Scheduled { at: @now, order: release.order, event: :timer(message) })
-  }
+  @released = take release.messages
 }
 
 fn Network.set_timer(edit self, message: Message, link: Link, departure: Time) {
   if edit @cuts.get(link) is some(cut) {
     cut.stopped.push(:single(message, departure))
   } else if @conditions.loss < 100 {  // Total loss is like a cut that never heals.
-    timer = @stamp(departure + resend_after, :timer(message))
-    if departure == @now { @timers.push_back(timer) } else { @queue.push(timer, is_earlier) }
+    due = departure + resend_after
+    if departure == @now() {
+      @agenda.add_in_order(due, :timer(message))  // Without a delay, every timer is equally long.
+    } else {
+      @agenda.add(due, :timer(message))
+    }
   }
 }
 
 fn Network.record(edit self, packet: Packet, fate: Fate) {
-  if @conditions.is_traced { @trace.push(TraceEntry { at: @now, packet, fate }) }
+  if @conditions.is_traced { @trace.push(TraceEntry { at: @now(), packet, fate }) }
 }
 
 fn Network.happens(edit self, chance: Percent) -> Bool { @rng.below(100) < chance }
-
-fn Network.schedule(edit self, at: Time, take event: Event) {
-  scheduled = @stamp(at, event)
-  @queue.push(scheduled, is_earlier)
-}
-
-fn Network.stamp(edit self, at: Time, take event: Event) -> Scheduled {
-  @scheduled_count += 1
-  Scheduled { at, order: @scheduled_count, event }
-}

@@ -52,9 +52,9 @@ test "a delay holds back a packet and its timer, and the clock stops at a deadli
   network.send(:message(numbered(1)), delay: 29)
   expect network.advance(29) is none
   expect network.advance(39) == :arrival(:message(numbered(1)))
-  expect network.advance(49) is none and network.now == 49
+  expect network.advance(49) is none and network.now() == 49
   expect network.advance(50) == :timer(numbered(1))
-  expect network.advance(70) is none and network.now == 70
+  expect network.advance(70) is none and network.now() == 70
 }
 
 test "healing a link doesn't cut a delay short" {
@@ -65,7 +65,7 @@ test "healing a link doesn't cut a delay short" {
   expect network.advance(healed_at) is none
   network.heal(a, b)
   expect network.advance() == :timer(numbered(1))
-  expect network.now == max(healed_at, 500)
+  expect network.now() == max(healed_at, 500)
 }
 
 test "events come in order of time, and timers that tie in the order that they were set" {
@@ -79,8 +79,8 @@ test "events come in order of time, and timers that tie in the order that they w
     }
 
     while network.advance(now + 1) is some(event) {
-      times.push(network.now)
-      if event is :timer(message) { timers.push((network.now, message)) }
+      times.push(network.now())
+      if event is :timer(message) { timers.push((network.now(), message)) }
     }
   }
 
@@ -93,7 +93,7 @@ fn Network.heal_plainly(edit self, one: ProcessId, other: ProcessId) {
   cut = @cuts.swap_remove(Link(one, other)) else return
   for each in cut.stopped {
     :single(message, departure) = each else panic("only a release makes a batch")
-    @schedule(max(@now, departure), :timer(message))
+    @agenda.add(max(@now(), departure), :timer(message))
   }
 }
 
@@ -141,7 +141,7 @@ fn Exchange.take_random_step(edit self, edit rng: Rng) {
       while @deliveries().size == delivered_count and @handle_next() {}
     }
     else => {
-      deadline = @network.now + rng.below(8)
+      deadline = @network.now() + rng.below(8)
       while @handle_next(deadline) {}
     }
   }
@@ -161,7 +161,7 @@ fn play_exchange(seed: Int, is_plain: Bool) -> Exchange {
 fn check_against_plain_heals(seed: Int) -> Int {
   real = play_exchange(seed, is_plain: false)
   plain = play_exchange(seed, is_plain: true)
-  expect real.deliveries() == plain.deliveries() and real.network.now == plain.network.now
+  expect real.deliveries() == plain.deliveries() and real.network.now() == plain.network.now()
   expect real.unconfirmed.is_empty()
 
   // All that's missing from the trace is further losses of messages that it has shown as lost.

@@ -1,6 +1,6 @@
 // Reads a script of requests, grants and investigations. README.md describes the language.
 import unicode
-import ./network { Ticks }
+import ./agenda { Ticks }
 import ./request { ProcessId }
 
 pub type Action =

@@ -1,6 +1,7 @@
 // Plays a script on a node for each process, joined by the simulated network.
+import ./agenda { Ticks, Time }
 import ./explanation { Explanation }
-import ./network { Conditions, Link, Network, Ticks, Time, TraceEntry }
+import ./network { Conditions, Link, Network, TraceEntry }
 import ./node { InvestigationId, Node, Packet }
 import ./participant { Verdict }
 import ./request { ProcessId, RequestNumber }
@@ -155,7 +156,7 @@ fn Simulation.abort(edit self, victims: [ProcessId]) {
 }
 
 fn Simulation.wait(edit self, ticks: Ticks?) {
-  deadline = ticks.map(count => @network.now + count)
+  deadline = ticks.map(count => @network.now() + count)
   while @advance(deadline) {}
 }
 

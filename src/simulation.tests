@@ -149,7 +149,7 @@ fn Trial.attempt_after_verdicts(edit self, action: Action, take twin: Simulation
   }
 
   expect @simulation.first_without_verdict() is none
-  expect @simulation.network.now == twin.network.now
+  expect @simulation.network.now() == twin.network.now()
   expect @simulation.network.trace.size == twin.network.trace.size
   @check_verdicts()
   @before_abort = @simulation.outcomes()
