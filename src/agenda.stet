@@ -22,7 +22,7 @@ pub type Agenda<T> {
 
 pub fn Agenda.new() -> Agenda<T> { Agenda {} }
 
-pub fn Agenda.add(edit self, at: Time, take item: T) {
+pub inline fn Agenda.add(edit self, at: Time, take item: T) {
   require at >= @now
 
   if at == @now {
@@ -34,7 +34,7 @@ pub fn Agenda.add(edit self, at: Time, take item: T) {
 }
 
 // A quicker `add`, for items that fall due in the order that they're added.
-pub fn Agenda.add_in_order(edit self, at: Time, take item: T) {
+pub inline fn Agenda.add_in_order(edit self, at: Time, take item: T) {
   require at > @now, not (@in_order.last() is some(last) and last.at > at)
 
   @added_count += 1
@@ -44,17 +44,10 @@ pub fn Agenda.add_in_order(edit self, at: Time, take item: T) {
 // Moves the clock to the next item and returns it. If the deadline comes first, the clock stops
 // there.
 pub fn Agenda.advance(edit self, deadline: Time? = none) -> T? {
-  if @at_once.is_empty() {
-    @pop_entry(deadline)
-  } else {
-    @pop_entry(@now) else @at_once.pop_front()
-  }
-}
-
-fn Agenda.pop_entry(edit self, deadline: Time?) -> T? {
   is_in_order_first =
     @in_order.first() is some(one) and not (@heap.peek() is some(other) and is_earlier(other, one))
   due = if is_in_order_first { @in_order.first()?.at } else { @heap.peek()?.at }
+  if not @at_once.is_empty() and due != @now { return @at_once.pop_front() }
   if deadline is some(limit) and not (due is some(time) and time <= limit) {
     @now = limit
     return none

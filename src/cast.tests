@@ -1,5 +1,6 @@
 // The processes that the unit tests use.
 import ./model { Stuck }
+import ./node { Message }
 import ./participant { Verdict }
 import ./process { View }
 import ./request { ProcessId, Request }
@@ -8,6 +9,8 @@ pub const a = ProcessId(0)
 pub const b = ProcessId(1)
 pub const c = ProcessId(2)
 pub const d = ProcessId(3)
+
+pub fn numbered(number: Size) -> Message { Message { from: a, to: b, body: :request(number) } }
 
 // The view of a process that's blocked on its first request.
 pub fn waiting(needed: Size, helpers: [ProcessId]) -> View {

@@ -1,7 +1,12 @@
 // A simulated network that delays, reorders, loses and repeats packets, and keeps the senders'
 // resend timers. The same seed always gives the same run.
+//
+// Every packet passes through the functions marked `inline`, here and in agenda.stet. Without those
+// marks, a run takes a few percent longer.
 import random { Rng }
 import ./agenda { Agenda, Ticks, Time }
+import ./backlog { Backlog }
+import ./cuts { Cuts, Link, Outage }
 import ./node { Message, Packet }
 import ./request { ProcessId }
 
@@ -23,44 +28,16 @@ pub type Event = arrival(Packet) | timer(Message)
 pub type Fate = delivered | lost
 pub data TraceEntry { at: Time, packet: Packet, fate: Fate }
 
-// What the agenda holds. The network deals with a release itself, and passes the rest on as events.
-type Scheduled = arrival(Packet) | timer(Message) | release(Release)
-
-// A link carries packets both ways.
-pub type Link { pub readonly low: ProcessId, pub readonly high: ProcessId }
-
-pub fn Link.new(one: ProcessId, other: ProcessId) -> Link {
-  Link { low: min(one, other), high: max(one, other) }
-}
-
-// What has met a cut link.
-type Stopped =
-  | single(Message, departure: Time)  // It isn't resent before the end of its delay, if it has one.
-  | batch(Deque<Message>)             // A heal released these, but the link was cut again first.
-
-type Cut {
-  stopped: List<Stopped> = [],
-  receipt_count: Size,  // The link's count when the cut began.
-}
-
-// The timers that a heal has made due at once. They take their turn among the events as one, so
-// that another cut can stop them all in one step, however many have piled up.
-type Release {
-  link: Link,
-  messages: Deque<Message>,
-  receipt_count: Size,  // That of the cut which it ended.
-}
+// A release sets off all the timers that a heal has made due at once.
+type Scheduled = event(Event) | release(Outage)
 
 pub type Network {
   conditions: Conditions,
   rng: Rng,
   pub readonly trace: List<TraceEntry> = [],
   agenda: Agenda<Scheduled> = Agenda(),
-  released: Deque<Message> = Deque(),  // Their timers are going off, ahead of the agenda.
-  // Each cut link, with the messages whose timers are stopped until it heals. Resending those would
-  // be in vain, and so the agenda runs empty exactly when nothing more can get through.
-  cuts: Map<Link, Cut> = Map(),
-  receipt_counts: Map<Link, Size> = Map(),  // How many have arrived since each link's first cut.
+  released: Backlog = Backlog(),  // Their timers are going off, ahead of the agenda.
+  cuts: Cuts = Cuts(),
 }
 
 pub fn Network.new(conditions: Conditions) -> Network {
@@ -70,102 +47,67 @@ pub fn Network.new(conditions: Conditions) -> Network {
 pub fn Network.now(self) -> Time { @agenda.now }
 
 // A packet with a delay spends that much longer in transit, and isn't resent meanwhile.
-pub fn Network.send(edit self, packet: Packet, delay: Ticks = 0) {
-  departure = @now() + delay
+pub fn Network.send(edit self, take packet: Packet, delay: Ticks = 0) {
   link = Link(packet.sender(), packet.recipient())
-  if packet is :message(message) { @set_timer(message, link, departure) }
+  if packet is :message(message) { @set_timer(message, link, delay) }
   if @cuts.has(link) or @happens(@conditions.loss) {
     @record(packet, :lost)
     return
   }
 
-  @agenda.add(departure + @rng.between(1, max_latency), :arrival(packet))
+  // The last use of the packet moves it, so it's copied only if it's repeated.
+  departure = @now() + delay
+  var latency = @rng.between(1, max_latency)
   if @happens(@conditions.repeat) {
-    @agenda.add(departure + @rng.between(1, max_repeat_latency), :arrival(packet))
+    @schedule(departure + latency, :arrival(packet))
+    latency = @rng.between(1, max_repeat_latency)
   }
+
+  @schedule(departure + latency, :arrival(packet))
 }
 
-pub fn Network.cut(edit self, one: ProcessId, other: ProcessId) {
-  link = Link(one, other)
-  receipt_count = @receipt_counts.get_or_insert(link, 0)
-  if not @cuts.has(link) { @cuts[link] = Cut { receipt_count } }
-}
+pub fn Network.cut(edit self, one: ProcessId, other: ProcessId) { @cuts.cut(Link(one, other)) }
 
 pub fn Network.heal(edit self, one: ProcessId, other: ProcessId) {
-  link = Link(one, other)
-  Cut { stopped, receipt_count } = @cuts.swap_remove(link) else return
-  var messages = Deque<Message>()
-  for each in take stopped {
-    match take each {
-      :single(message, departure) if departure > @now() => @agenda.add(departure, :timer(message))
-      :single(message, _) => messages.push_back(message)
-      :batch(batch) => messages = joined(messages, batch)
-    }
-  }
-
-  if messages.is_empty() { return }
-  @agenda.add(@now(), :release(Release { link, messages, receipt_count }))
-}
-
-// Only the shorter one's messages are moved, so a long batch costs nothing more for each round.
-fn joined(take front: Deque<Message>, take back: Deque<Message>) -> Deque<Message> {
-  if front.size < back.size {
-    while front.pop_back() is some(message) { back.push_front(message) }
-    return back
-  }
-
-  while back.pop_front() is some(message) { front.push_back(message) }
-  front
+  var outage = @cuts.heal(Link(one, other)) else return
+  outage.backlog.take_delayed(@now(), (message, until) => @schedule(until, :timer(message)))
+  if not outage.backlog.is_empty() { @agenda.add(@now(), :release(outage)) }
 }
 
 pub fn Network.is_cut(self, link: Link) -> Bool { @cuts.has(link) }
 
 // Returns the next event, or none if there isn't one by the deadline.
-pub fn Network.advance(edit self, deadline: Time? = none) -> Event? {
+pub inline fn Network.advance(edit self, deadline: Time? = none) -> Event? {
   loop {
-    if @released.pop_front() is some(message) { return :timer(message) }
+    if @released.pop() is some(message) { return :timer(message) }
     match try @agenda.advance(deadline) {
-      :arrival(packet) => {
-        @note_arrival(packet)
-        return :arrival(packet)
+      :event(event) => {
+        if event is :arrival(packet) { @note_arrival(packet) }
+        return event
       }
-      :timer(message) => return :timer(message)
-      :release(release) => @carry_out(release)
+      :release(outage) => @released = @cuts.release(outage)
     }
   }
 }
 
 fn Network.note_arrival(edit self, packet: Packet) {
   @record(packet, :delivered)
-  if packet is :receipt(message)
-      and edit @receipt_counts.get(Link(message.from, message.to)) is some(count) {
-    count += 1
-  }
+  if packet is :receipt(message) { @cuts.count_receipt(message) }
 }
 
-// If the link is cut again, each message would only be resent, lost and stopped, so that's skipped.
-// But a receipt may have ended one's resending, which only its sender can tell, so after any
-// receipt the timers do go off.
-fn Network.carry_out(edit self, take release: Release) {
-  has_had_receipt = @receipt_counts[release.link] > release.receipt_count
-  if not has_had_receipt and edit @cuts.get(release.link) is some(cut) {
-    cut.stopped.push(:batch(take release.messages))
+fn Network.set_timer(edit self, message: Message, link: Link, delay: Ticks) {
+  departure = @now() + delay
+  if edit @cuts.outage(link) is some(outage) {
+    outage.backlog.push(message, if delay > 0 { departure } else { none })
     return
   }
 
-  @released = take release.messages
-}
-
-fn Network.set_timer(edit self, message: Message, link: Link, departure: Time) {
-  if edit @cuts.get(link) is some(cut) {
-    cut.stopped.push(:single(message, departure))
-  } else if @conditions.loss < 100 {  // Total loss is like a cut that never heals.
-    due = departure + resend_after
-    if departure == @now() {
-      @agenda.add_in_order(due, :timer(message))  // Without a delay, every timer is equally long.
-    } else {
-      @agenda.add(due, :timer(message))
-    }
+  if @conditions.loss == 100 { return }  // Total loss is like a cut that never heals.
+  if delay > 0 {
+    @schedule(departure + resend_after, :timer(message))
+  } else {
+    // Timers without a delay are all equally long, so they run out in the order that they're set.
+    @agenda.add_in_order(departure + resend_after, :event(:timer(message)))
   }
 }
 
@@ -174,3 +116,7 @@ fn Network.record(edit self, packet: Packet, fate: Fate) {
 }
 
 fn Network.happens(edit self, chance: Percent) -> Bool { @rng.below(100) < chance }
+
+inline fn Network.schedule(edit self, at: Time, take event: Event) {
+  @agenda.add(at, :event(event))
+}

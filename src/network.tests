@@ -1,6 +1,4 @@
-import ./cast { a, b, c }
-
-fn numbered(number: Size) -> Message { Message { from: a, to: b, body: :request(number) } }
+import ./cast { a, b, c, numbered }
 
 fn Network.drain(edit self) -> List<Event> {
   var events = List<Event>()
@@ -88,17 +86,32 @@ test "events come in order of time, and timers that tie in the order that they w
   expect timers == expected.sorted_by(timer => timer.0)
 }
 
-// The plain way to heal, with a timer of its own for each message.
-fn Network.heal_plainly(edit self, one: ProcessId, other: ProcessId) {
-  cut = @cuts.swap_remove(Link(one, other)) else return
-  for each in cut.stopped {
-    :single(message, departure) = each else panic("only a release makes a batch")
-    @agenda.add(max(@now(), departure), :timer(message))
-  }
+// A network, with ends that give receipts and resend until they get one, as nodes do.
+type Exchange {
+  network: Network,
+  is_plain: Bool,
+  unconfirmed: Set<Message> = Set(),
+  // For plain heals: each message that has met a cut link, with the end of its delay.
+  stopped: Map<Link, List<(Message, Time)>> = Map(),
 }
 
-// A network, with ends that give receipts and resend until they get one, as nodes do.
-type Exchange { network: Network, is_plain: Bool, unconfirmed: Set<Message> = Set() }
+fn Exchange.send(edit self, message: Message, delay: Ticks = 0) {
+  link = Link(message.from, message.to)
+  if @is_plain and @network.is_cut(link) {
+    @stopped.get_or_insert(link, []).push((message, @network.now() + delay))
+  }
+
+  @network.send(:message(message), delay)
+}
+
+// The plain way to heal, with a timer of its own for each message.
+fn Exchange.heal_plainly(edit self, link: Link) {
+  _ = @network.cuts.heal(link)
+  stopped = @stopped.swap_remove(link) else return
+  for (message, departure) in stopped {
+    @network.schedule(max(@network.now(), departure), :timer(message))
+  }
+}
 
 // Returns false if there's no event.
 fn Exchange.handle_next(edit self, deadline: Time? = none) -> Bool {
@@ -106,14 +119,14 @@ fn Exchange.handle_next(edit self, deadline: Time? = none) -> Bool {
   match event {
     :arrival(:message(message)) => @network.send(:receipt(message))
     :arrival(:receipt(message)) => { @unconfirmed.swap_remove(message) }
-    :timer(message) => if @unconfirmed.has(message) { @network.send(:message(message)) }
+    :timer(message) => if @unconfirmed.has(message) { @send(message) }
   }
 
   true
 }
 
 fn Exchange.heal(edit self, other: ProcessId) {
-  if @is_plain { @network.heal_plainly(a, other) } else { @network.heal(a, other) }
+  if @is_plain { @heal_plainly(Link(a, other)) } else { @network.heal(a, other) }
 }
 
 fn Exchange.deliveries(self) -> List<TraceEntry> {
@@ -127,7 +140,7 @@ fn Exchange.take_random_step(edit self, edit rng: Rng) {
     0..=3 => {
       message = Message { ..numbered(rng.below(4)), to: other }
       @unconfirmed.add(message)
-      @network.send(:message(message), delay: if rng.chance(0.2) { rng.below(30) } else { 0 })
+      @send(message, delay: if rng.chance(0.2) { rng.below(30) } else { 0 })
     }
     4 => @network.cut(a, other)
     5 => @heal(other)

@@ -1,7 +1,8 @@
 // Plays a script on a node for each process, joined by the simulated network.
 import ./agenda { Ticks, Time }
+import ./cuts { Link }
 import ./explanation { Explanation }
-import ./network { Conditions, Link, Network, TraceEntry }
+import ./network { Conditions, Network, TraceEntry }
 import ./node { InvestigationId, Node, Packet }
 import ./participant { Verdict }
 import ./request { ProcessId, RequestNumber }
@@ -180,19 +181,21 @@ fn Simulation.wait_for_verdicts(edit self) {
 // Handles the next event. Returns false if there's none.
 fn Simulation.advance(edit self, deadline: Time? = none) -> Bool {
   event = @network.advance(deadline) else return false
-  match event {
+  match take event {
     :arrival(packet) => {
       packets = @node(packet.recipient()).receive(packet)
       @send(packets)
     }
-    :timer(message) => if @node(message.from).should_resend(message) { @send([:message(message)]) }
+    :timer(message) => if @node(message.from).should_resend(message) {
+      @network.send(:message(message))
+    }
   }
 
   true
 }
 
-fn Simulation.send(edit self, packets: [Packet], delay: Ticks = 0) {
-  for packet in packets { @network.send(packet, delay) }
+fn Simulation.send(edit self, take packets: List<Packet>, delay: Ticks = 0) {
+  for packet in take packets { @network.send(packet, delay) }
 }
 
 fn Simulation.verdict(self, investigation: InvestigationId) -> Verdict? {
