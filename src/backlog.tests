@@ -1,4 +1,4 @@
-import ./cast { numbered }
+import ./testing/cast { numbered }
 
 test "joined backlogs keep their order and their delays, whichever is longer" {
   var backlog = Backlog(), due = Backlog()

@@ -1,6 +1,6 @@
 import random { Rng }
-import ./cast { as_numbers }
-import ./model { Wait, possible_waits }
+import ./testing/cast { as_numbers }
+import ./testing/model { Wait, possible_waits }
 
 // Reports come in any order, and so do the helpers in each.
 fn verdict_on(waits: [Wait], edit rng: Rng) -> Verdict {

@@ -1,35 +1,14 @@
 import random
 import server/scenarios { CommandResult, run_command }
-import ./holdups
-import ./standstill { Standstill }
+import ./testing/command { expect_answer, expect_error, expect_explained, expect_output, with_tool }
+import ./testing/holdups
+import ./testing/standstill { Standstill }
 
 const harmless_circle: Str = embed "../examples/harmless-circle.txt"
 const grant_in_transit: Str = embed "../examples/grant-in-transit.txt"
 const cut_link: Str = embed "../examples/cut-link.txt"
 const way_out: Str = embed "../examples/way-out.txt"
 const protected: Str = embed "../examples/protected.txt"
-
-const one_request = "request a 1 of b\ninvestigate a"
-
-fn with_tool(scene: fn()) {
-  scenarios.run(main, autostart: false, files: [("script", one_request)], scene)
-}
-
-// The answer has to be the same on a good network and on a bad one.
-fn expect_answer(input: Str, exit_code: u8, lines: Str) {
-  expect_output(each("", "--repeat 100", "--loss 50 --repeat 30 --seed 7"), input, exit_code, lines)
-}
-
-fn expect_explained(input: Str, exit_code: u8, lines: Str) {
-  faults = each("", "--repeat 100", "--loss 50", "--loss 30 --repeat 30")
-  expect_output("--explain {faults}", input, exit_code, lines)
-}
-
-fn expect_output(options: Str, input: Str, exit_code: u8, lines: Str) {
-  with_tool(() => {
-    expect run_command(options, input: input) == CommandResult { exit_code, stdout: "{lines}\n" }
-  })
-}
 
 test "a circle is harmless until too few helpers are left outside it" with scenarios {
   expect_answer(harmless_circle, 1, """
@@ -297,7 +276,8 @@ test "a network that loses everything gives no verdict" with scenarios {
 }
 
 test "files, options and mistakes" with scenarios {
-  with_tool(() => {
+  one_request = "request a 1 of b\ninvestigate a"
+  scenarios.run(main, autostart: false, files: [("script", one_request)], () => {
     expect run_command("script")
       == CommandResult { stdout: "investigation by a (line 2): no deadlock\n" }
     expect run_command("-", input: one_request) == run_command("script")
@@ -344,14 +324,6 @@ test "a script whose lines end with a bare CR isn't passed as free of deadlock" 
       exit_code: 2,
       stderr: "anytwo: line 1: a line has to end with LF or CR LF\n",
     }
-  })
-}
-
-fn expect_error(input: Str, message: Str) {
-  options = each("", "--trace")
-  with_tool(() => {
-    expect run_command(options, input: input)
-      == CommandResult { exit_code: 2, stderr: "anytwo: {message}\n" }
   })
 }
 

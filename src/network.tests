@@ -1,4 +1,4 @@
-import ./cast { a, b, c, numbered }
+import ./testing/cast { a, b, c, numbered }
 
 fn Network.drain(edit self) -> List<Event> {
   var events = List<Event>()

@@ -1,4 +1,4 @@
-import ./cast { a, b, c, d }
+import ./testing/cast { a, b, c, d }
 
 type Nodes { all: List<Node> }
 

@@ -1,6 +1,6 @@
 import random { Rng }
-import ./cast { a, as_stuck, waiting }
-import ./model { Wait, possible_waits }
+import ./testing/cast { a, as_stuck, waiting }
+import ./testing/model { Wait, possible_waits }
 
 // An investigation by the first process, where a test chooses what's delivered.
 type Bench { participants: List<Participant>, in_flight: List<Signal> }

@@ -1,4 +1,4 @@
-import ./cast { a, b, c, d }
+import ./testing/cast { a, b, c, d }
 
 test "any two of three helpers unblock a process" {
   first = each(b, c, d)

@@ -1,4 +1,4 @@
-import ./cast { a, b, c }
+import ./testing/cast { a, b, c }
 
 test "each kind of line is read, around comments and blank lines" {
   script = parse("""

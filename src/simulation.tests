@@ -1,6 +1,6 @@
 import random { Rng }
-import ./cast { as_numbers, as_stuck }
-import ./model { Stuck, Wait }
+import ./testing/cast { as_numbers, as_stuck }
+import ./testing/model { Stuck, Wait }
 import ./network { Percent }
 import ./node { Message }
 import ./script { Action }

@@ -1,5 +1,5 @@
 // In each test, a is the initiator, and the tally is b's.
-import ./cast { a, b, c, d, waiting }
+import ./testing/cast { a, b, c, d, waiting }
 
 fn from(sender: ProcessId, purpose: Purpose) -> Probe { Probe { from: sender, to: b, purpose } }
 fn to(target: ProcessId, purpose: Purpose) -> Probe { Probe { from: b, to: target, purpose } }

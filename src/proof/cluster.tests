@@ -1,4 +1,4 @@
-import ../cast { a, b }
+import ../testing/cast { a, b }
 
 test "a grant is on record when it's sent, and frees its waiter when it arrives" {
   var cluster = Cluster(Set.of([a, b]))

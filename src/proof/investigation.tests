@@ -1,4 +1,4 @@
-import ../cast { a, b, c, waiting }
+import ../testing/cast { a, b, c, waiting }
 
 test "delivering each signal in turn leads to a verdict, and repeats lead to nothing more" {
   views = Map.of_pairs([(a, waiting(2, [b, c])), (b, waiting(1, [a])), (c, View {})])

@@ -1,4 +1,4 @@
-import ../cast { a, b, c }
+import ../testing/cast { a, b, c }
 
 // Delivers every packet that was sent, and all that those lead to.
 fn Watch.settle(edit self) {

@@ -1,9 +1,9 @@
 // The processes that the unit tests use.
 import ./model { Stuck }
-import ./node { Message }
-import ./participant { Verdict }
-import ./process { View }
-import ./request { ProcessId, Request }
+import ../node { Message }
+import ../participant { Verdict }
+import ../process { View }
+import ../request { ProcessId, Request }
 
 pub const a = ProcessId(0)
 pub const b = ProcessId(1)
