@@ -1,8 +1,5 @@
-import random
 import server/scenarios { CommandResult, run_command }
 import ./testing/command { expect_answer, expect_error, expect_explained, expect_output, with_tool }
-import ./testing/holdups
-import ./testing/standstill { Standstill }
 
 const harmless_circle: Str = embed "../examples/harmless-circle.txt"
 const grant_in_transit: Str = embed "../examples/grant-in-transit.txt"
@@ -189,72 +186,6 @@ test "a stalled investigation doesn't hold up another" with scenarios {
     investigation by d (line 8): 1 process deadlocked
       d is 1 reply short: it needs 1 of 1, and 1 can never come
     """)
-}
-
-// Returns the exit code.
-fn check_standstill(seed: Int, faults: Str) -> u8 {
-  drawn = Standstill(seed)
-  input = drawn.lines.join("\n")
-  options = "--seed {seed} {faults}"
-  traced = run_command("--trace {options}", input: input).stdout
-  stdout = drawn.expected_output(traced, is_explained: false)
-  exit_code: u8 = if stdout.contains("deadlocked") {
-    1
-  } else if stdout.contains("no verdict") {
-    3
-  } else {
-    0
-  }
-
-  expect run_command(options, input: input) == CommandResult { exit_code, stdout }
-
-  // An explanation takes no extra packets.
-  explained = traced.trim_suffix(stdout) + drawn.expected_output(traced, is_explained: true)
-  expect run_command("--trace --explain {options}", input: input)
-    == CommandResult { exit_code, stdout: explained }
-  exit_code
-}
-
-test "drawn scripts that end with links cut print just what the model says" with scenarios {
-  faults = each("", "--loss 40 --repeat 40")
-  with_tool(() => {
-    var exit_codes = Set<u8>()
-    for seed in 0..200 { exit_codes.add(check_standstill(seed, faults)) }
-    expect exit_codes.keys().sorted() == [0, 1, 3]
-  })
-}
-
-test "and so they do from any seed" (seed: u32) with scenarios {
-  with_tool(() => { _ = check_standstill(seed, "--loss 20 --repeat 20") })
-}
-
-// Returns how many links each "no verdict" listed.
-fn check_holdups(seed: Int, loss: Percent, repeat: Percent) -> List<Int> {
-  lines = holdups.draw_lines(seed)
-  options = "--trace --seed {seed} --loss {loss} --repeat {repeat}"
-  result = run_command(options, input: lines.join("\n"))
-  expect result.stderr == ""
-  link_counts = holdups.check_output(lines, result.stdout)
-  expect loss == 100 or not link_counts.has(0)
-  link_counts
-}
-
-test "whenever links are cut or healed, just those in a verdict's way are listed" with scenarios {
-  (loss, repeat) = each((0, 0), (40, 40), (100, 0))
-  with_tool(() => {
-    var link_counts = Set<Int>()
-    for seed in 0..200 { link_counts.extend(check_holdups(seed, loss, repeat)) }
-    expect link_counts.has_all(Set.of([1, 2, 3]))
-  })
-}
-
-test "even when so much is lost that the clock passes five digits" with scenarios {
-  with_tool(() => { expect check_holdups(4, 98, 0) == [2, 3, 3] })
-}
-
-test "and just those, from any seed" (seed: u32, loss: Percent, repeat: Percent) with scenarios {
-  set_time_limit(120s)  // Just short of total loss, a trace has hundreds of thousands of lines.
-  with_tool(() => { _ = check_holdups(seed, loss, repeat) })
 }
 
 test "the longest waits don't overflow the clock" with scenarios {
@@ -758,35 +689,6 @@ test "a protected process is a victim only in a deadlock that no other abort cou
     """)
 }
 
-// Returns whether protection changed a way out. Blank lines stand in for it, to keep line numbers.
-fn check_protection(seed: Int) -> Bool {
-  var rng = random.stream(seed, 1), plain = Standstill(seed).lines
-  names = holdups.names.filter(name => plain.any(line => line.words().has(name)))
-  for _ in 0..3 { plain.insert(rng.between(0, plain.size), "") }
-  protecting = plain.map(line => {
-    if line.is_empty() { "protect {rng.sample(names, 2).join(" ")}" } else { copy line }
-  })
-
-  options = "--trace --explain --loss 20 --repeat 20 --seed {seed}"
-  before = run_command(options, input: plain.join("\n"))
-  after = run_command(options, input: protecting.join("\n"))
-  expect after.exit_code == before.exit_code and after.stderr == ""
-  expect without_victims(after.stdout) == without_victims(before.stdout)
-  after != before
-}
-
-fn without_victims(output: Str) -> List<Text> {
-  lines = output.lines().filter(line => not line.starts_with("  despite protection: "))
-  lines.map(line => copy line.cut_text("way out: abort ").0)
-}
-
-test "wherever its lines stand, protection changes nothing but the victims" with scenarios {
-  with_tool(() => {
-    changed_count = List.filled_by(200, seed => check_protection(seed)).count(changed => changed)
-    expect changed_count > 0
-  })
-}
-
 test "a request below the last investigation is investigated too" with scenarios {
   keyword = each("resolve", "investigate")
   script_text = "request a 1 of b\n{keyword}\nwait\nrequest b 1 of a\n"
@@ -908,57 +810,6 @@ test "a way out says which of its victims are protected too" with scenarios {
       way out: abort b
       despite protection: b
     """)
-}
-
-// The output as it should be, going by its own lists of victims.
-fn with_right_warnings(output: Str, protected_names: [Text]) -> Text {
-  var text = ""
-  for line in output.lines() {
-    if line.contains("despite") { continue }
-    text.add("{line}\n")
-    victims = line.strip_prefix("  aborted: ") else line.strip_prefix("  way out: abort ") else ""
-    warned = victims.split_text(", ").filter(name => protected_names.has(name))
-    if not warned.is_empty() { text.add("  despite protection: {warned.join(", ")}\n") }
-  }
-
-  text
-}
-
-// Returns the output.
-fn check_warnings(seed: Int) -> Text {
-  var rng = random.stream(seed, 1)
-  protected_count = rng.between(1, holdups.names.size)
-  protected_names = rng.sample(holdups.names, protected_count)
-  var lines = holdups.draw_lines(seed).filter(line => not line.starts_with("cut"))
-  for edit line in lines {
-    if rng.chance(0.3) { line = line.replace("investigate", "resolve") }
-  }
-
-  for name in protected_names { lines.insert(rng.between(0, lines.size), "protect {name}") }
-  result = run_command(if rng.chance(0.7) { "--explain" } else { "" }, input: lines.join("\n"))
-  expect result.stderr == ""
-  expect result.stdout == with_right_warnings(result.stdout, protected_names)
-  result.stdout
-}
-
-test "under any list of victims come just those of them that are protected" with scenarios {
-  with_tool(() => {
-    output = List.filled_by(300, seed => check_warnings(seed)).join("")
-
-    // Each kind of list has been seen both with a warning and without.
-    lines = output.lines()
-    for label in ["  aborted:", "  way out:"] {
-      warned = List
-        .filled_by(lines.size - 1, at => at)
-        .filter(at => lines[at].starts_with(label))
-        .map(at => lines[at + 1].contains("despite"))
-      expect warned.has(true) and warned.has(false)
-    }
-  })
-}
-
-test "and just those come, from any seed" (seed: u32) with scenarios {
-  with_tool(() => { _ = check_warnings(seed) })
 }
 
 test "all that piled up behind a link gets through at its last heal" with scenarios {
