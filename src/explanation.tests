@@ -56,7 +56,7 @@ test "the explanation is right for every way that four processes can wait for ea
   }
 }
 
-test "and for three that may also wait for themselves" {
+test "the explanation is right for three processes that may also wait for themselves" {
   var rng = random.new(2)
   waits = possible_waits([0, 1, 2])
   first = each(waits)
@@ -79,6 +79,8 @@ fn check_drawn(seed: Int) {
   check_against_model(waits, edit rng)
 }
 
-test "and for larger deadlocks" { check_drawn(each(0..500)) }
+test "the explanation is right for larger, drawn deadlocks" { check_drawn(each(0..500)) }
 
-test "and from any seed" (seed: u32) { check_drawn(seed) }
+test "the explanation is right for a deadlock that's drawn from any seed" (seed: u32) {
+  check_drawn(seed)
+}

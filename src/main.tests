@@ -2,7 +2,7 @@
 import server/scenarios { CommandResult, run_command }
 import ./testing/command { expect_answer, with_tool }
 
-test "files, options and mistakes" with scenarios {
+test "a script comes from a file or standard input, and any error exits with 2" with scenarios {
   one_request = "request a 1 of b\ninvestigate a"
   scenarios.run(main, autostart: false, files: [("script", one_request)], () => {
     expect run_command("script")

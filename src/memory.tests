@@ -26,7 +26,7 @@ fn wide_request(helper_count: Size) -> List<Text> {
     + helpers.map(helper => "grant {helper} to hub\nwait\ninvestigate hub")
 }
 
-test "and so do twice as many helpers of a request that's over" {
+test "twice as many helpers of a request that's over take about twice the memory" {
   expect bytes_to_play(wide_request(2000)) < bytes_to_play(wide_request(1000)) * 5 / 2
 }
 
@@ -62,7 +62,11 @@ test "an investigation takes memory for its own packets, and not for a process's
 
 type Share = Int where 0 <= it <= crowd_size
 
-test "whatever that past was" (client_count: Share, needed: Share, arrived: Share) {
+test "an investigation takes memory only for its own packets, however many grants came before it" (
+  client_count: Share,
+  needed: Share,
+  arrived: Share,
+) {
   check_cost(client_count, max(needed, 1), arrived)
 }
 
@@ -113,8 +117,10 @@ fn check_flapping(seed: Int) {
   expect bytes_to_play(long) < bytes_to_play(short) * 5
 }
 
-test "whatever is in the rounds, four times as many take about four times the work" {
+test "four times as many drawn rounds of cuts and heals take about four times the work" {
   check_flapping(each(0..100))
 }
 
-test "and so they do from any seed" (seed: u32) { check_flapping(seed) }
+test "rounds of cuts and heals take work in proportion, from any seed" (seed: u32) {
+  check_flapping(seed)
+}

@@ -198,4 +198,6 @@ test "skipping the resends that a cut would lose changes nothing else" {
   expect List.filled_by(500, seed => check_against_plain_heals(seed)).sum() > 0
 }
 
-test "and changes nothing else from any seed" (seed: u32) { _ = check_against_plain_heals(seed) }
+test "skipping the resends that a cut would lose changes nothing else, from any seed" (seed: u32) {
+  _ = check_against_plain_heals(seed)
+}

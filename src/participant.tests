@@ -52,7 +52,7 @@ test "the verdict is right for every way that four processes can wait for each o
   }
 }
 
-test "and for three that may also wait for themselves" {
+test "the verdict is right for three processes that may also wait for themselves" {
   var rng = random.new(2)
   waits = possible_waits([0, 1, 2])
   first = each(waits)

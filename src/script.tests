@@ -64,7 +64,7 @@ expect complaint("protect # a") == "expected protect PROCESS..."
 expect complaint("protect a b, c") == `"b," isn't a name: use letters, digits, _, - and .`
 expect complaint("cut a a") == "a link joins two different processes"
 
-test "numbers are checked" {
+test "a count or a number of ticks is refused unless it's a whole number in range" {
   count = each("0", "3", "-1", "two", "99999999999999999999")
   expect complaint("request a {count} of b c")
     == "the count has to be from 1 to 2, the number of helpers"
@@ -126,7 +126,9 @@ test "an investigate is added just if there's no investigation, or a request bel
   check_last_line([each(Line.all), each(Line.all), each(Line.all)])
 }
 
-test "however long the script is" (lines: List<Line>) { check_last_line(lines) }
+test "an investigate is added just when it's due, however long the script is" (lines: List<Line>) {
+  check_last_line(lines)
+}
 
 // Every place where a name is expected. The name goes in place of the @.
 const name_slots: List<Text> = [
@@ -167,7 +169,7 @@ test "whatever is inside a name, it's read whole or refused whole" {
   check_read_whole("db{char}{each("", "1", "#")}")
 }
 
-test "even if that isn't ASCII" (char: Char) {
+test "a name with any Unicode character in it is read whole or refused whole" (char: Char) {
   word = "db{char}1"
   if word.words().count() == 1 and not has_inner_break(word) { check_read_whole(word) }
 }
@@ -209,7 +211,7 @@ test "a joining word is refused wherever a name is expected, in any mix of capit
   check_good(word[1..])
 }
 
-test "and so is a word that has no letter or digit" {
+test "a word that has no letter or digit is refused wherever a name is expected" {
   word = each("_", "-", ".") + each("", "_", "-", ".") + each("", "_", "-", ".", "-----")
   check_stray(word)
   for extra in ["x", "7", "é"] {
@@ -217,6 +219,6 @@ test "and so is a word that has no letter or digit" {
   }
 }
 
-test "the language's other words are still good names" {
+test "a keyword, a number or the word to can be a name" {
   check_good(each(Keyword.all.map(keyword => copy keyword.name) + ["to", "50"]))
 }

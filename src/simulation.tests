@@ -315,7 +315,7 @@ test "verdicts match the model while requests, grants, faults and investigations
 type Cast = Int where 2 <= it <= 7
 type Loss = Int where 0 <= it <= 70
 
-test "and so they do from any seed" (
+test "the verdicts of a random history match the model, from any seed" (
   cast: Cast,
   steps: u8,
   seed: u32,

@@ -105,7 +105,7 @@ test "a link isn't listed once it has healed, or for stopping a real grant" with
     """)
 }
 
-test "nor for stopping the receipt and the resends of a probe that arrived" with scenarios {
+test "a link isn't listed for stopping the resends of a probe that arrived" with scenarios {
   // The probe to b is on its way when its link is cut, and b holds its reply until c answers.
   input = "request a 1 of b\nrequest b 1 of c\nwait\ncut b c\ninvestigate a\ncut a b"
   with_tool(() => {

@@ -24,11 +24,15 @@ test "whenever links are cut or healed, just those in a verdict's way are listed
   })
 }
 
-test "even when so much is lost that the clock passes five digits" with scenarios {
+test "the right links are listed when losses take the clock past five digits" with scenarios {
   with_tool(() => { expect check_holdups(4, 98, 0) == [2, 3, 3] })
 }
 
-test "and just those, from any seed" (seed: u32, loss: Percent, repeat: Percent) with scenarios {
+test "just the links in a verdict's way are listed, from any seed and with any faults" (
+  seed: u32,
+  loss: Percent,
+  repeat: Percent,
+) with scenarios {
   set_time_limit(120s)  // Just short of total loss, a trace has hundreds of thousands of lines.
   with_tool(() => { _ = check_holdups(seed, loss, repeat) })
 }

@@ -81,6 +81,6 @@ test "under any list of victims come just those of them that are protected" with
   })
 }
 
-test "and just those come, from any seed" (seed: u32) with scenarios {
+test "just the protected victims get a warning, from any seed" (seed: u32) with scenarios {
   with_tool(() => { _ = check_warnings(seed) })
 }

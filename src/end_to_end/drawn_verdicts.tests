@@ -36,6 +36,6 @@ test "drawn scripts that end with links cut print just what the model says" with
   })
 }
 
-test "and so they do from any seed" (seed: u32) with scenarios {
+test "a drawn script prints just what the model says, from any seed" (seed: u32) with scenarios {
   with_tool(() => { _ = check_standstill(seed, "--loss 20 --repeat 20") })
 }

@@ -66,20 +66,11 @@ test "an empty script has no deadlock" with scenarios {
 }
 
 test "a request below the last investigation is investigated too" with scenarios {
-  keyword = each("resolve", "investigate")
-  script_text = "request a 1 of b\n{keyword}\nwait\nrequest b 1 of a\n"
+  between = each("resolve", "resolve\nwait", "investigate\nwait")
+  script_text = "request a 1 of b\n{between}\nrequest b 1 of a\n"
   expect_answer(script_text + each("", "investigate"), 1, """
     investigation of everyone (line 2): no deadlock
-    investigation of everyone (line 5): 2 processes deadlocked
-      a is 1 reply short: it needs 1 of 1, and 1 can never come
-      b is 1 reply short: it needs 1 of 1, and 1 can never come
-    """)
-}
-
-test "so a script that deadlocks after its last resolve exits with 1" with scenarios {
-  expect_answer("request a 1 of b\nresolve\nrequest b 1 of a\n", 1, """
-    investigation of everyone (line 2): no deadlock
-    investigation of everyone (line 4): 2 processes deadlocked
+    investigation of everyone (line {script_text.lines().size + 1}): 2 processes deadlocked
       a is 1 reply short: it needs 1 of 1, and 1 can never come
       b is 1 reply short: it needs 1 of 1, and 1 can never come
     """)
