@@ -3,6 +3,7 @@ import cli
 import io
 import system
 import ./network { Conditions, Percent }
+import ./parser
 import ./report
 import ./script { ScriptError }
 import ./simulation { Outcome }
@@ -42,7 +43,7 @@ fn status_of(outcomes: [Outcome]) -> Status {
 
 fn run(options: Options) -> Status {
   input = io.reader_or_stdin(options.file?.path()).read_all()
-  parsed = script.parse(input.utf8_lossy())  // A bad byte is refused, unless it's in a comment.
+  parsed = parser.parse(input.utf8_lossy())  // A bad byte is refused, unless it's in a comment.
   conditions = Conditions {
     seed: options.seed,
     loss: options.loss,

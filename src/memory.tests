@@ -2,11 +2,11 @@
 import random
 import sim
 import ./network { Conditions }
-import ./script
+import ./parser
 import ./simulation
 
 fn bytes_to_play(lines: [Text]) -> Int {
-  parsed = script.parse(lines.join("\n"))
+  parsed = parser.parse(lines.join("\n"))
   sim.bytes_allocated(() => { _ = simulation.run(parsed, Conditions {}) })
 }
 
@@ -31,7 +31,7 @@ test "twice as many helpers of a request that's over take about twice the memory
 }
 
 fn packet_count(lines: [Text]) -> Int {
-  simulation.run(script.parse(lines.join("\n")), Conditions { is_traced: true }).trace.size
+  simulation.run(parser.parse(lines.join("\n")), Conditions { is_traced: true }).trace.size
 }
 
 const crowd_size = 600

@@ -1,6 +1,7 @@
 // Which names a script may use. What's expected is worked out from the script's words alone.
 import random { Rng }
 import ./network { Conditions }
+import ./parser
 import ./script { ScriptError }
 import ./simulation
 
@@ -54,7 +55,7 @@ fn expected_error(lines: [Text]) -> ScriptError? {
 }
 
 fn error_of(lines: [Text]) -> ScriptError? {
-  _ = simulation.run(script.parse(lines.join("\n")), Conditions {}) catch error { return error }
+  _ = simulation.run(parser.parse(lines.join("\n")), Conditions {}) catch error { return error }
   none
 }
 

@@ -1,5 +1,4 @@
-// Reads a script of requests, grants and investigations. README.md describes the language.
-import unicode
+// A script of requests, grants and investigations, as parser.stet has read it.
 import ./agenda { Ticks }
 import ./request { ProcessId }
 
@@ -63,170 +62,3 @@ pub fn Script.first_unknown(self, action: Action, requested: Set<ProcessId>) -> 
 }
 
 pub data ScriptError { line_number: Size, message: Text }
-
-type Mistake { message: Text }
-
-table Keyword | form: Str {
-  request     | "request WAITER COUNT of HELPER..."
-  grant       | "grant HELPER to WAITER [delay TICKS]"
-  investigate | "investigate [PROCESS]"
-  wait        | "wait [TICKS]"
-  cut         | "cut PROCESS PROCESS"
-  heal        | "heal PROCESS PROCESS"
-  abort       | "abort PROCESS"
-  resolve     | "resolve [PROCESS]"
-  protect     | "protect PROCESS..."
-}
-
-// No request can close a deadlock with nobody left to look for it.
-spec fn investigates_every_request(steps: [Step]) -> Bool {
-  every at in 0..steps.size {
-    if steps[at].action is :request(_, _, _) {
-      any later in at + 1..steps.size { steps[later].action is :investigate(_) | :resolve(_) }
-    }
-  }
-}
-
-// A script that needs a final investigation is read as if it had one more line, `investigate`.
-pub fn parse(text: Str) -> Script {
-  claim if succeeds { investigates_every_request(result.steps) }
-
-  var names = Set<Text>(), steps = List<Step>(), protected_names = List<Text>()
-  lines = text.lines()
-  for index, line in lines {
-    line_number = index + 1
-    if has_inner_break(line) {
-      fail ScriptError { line_number, message: "a line has to end with LF or CR LF" }
-    }
-
-    words = words_before_comment(line)
-    if words.is_empty() { continue }
-    action = parse_action(words[0], words[1..], edit names) catch mistake {
-      fail ScriptError { line_number, message: mistake.message }
-    }
-
-    if action is :protect(listed) { protected_names.extend(listed) }
-    steps.push(Step { line_number, action })
-  }
-
-  if needs_final_investigation(steps) {
-    steps.push(Step { line_number: lines.size + 1, action: :investigate(none) })
-  }
-
-  // A name that has no id is refused when its line is played, after any error above it.
-  protected = protected_names.filter_map(name => ProcessId(try names.position(name)))
-  Script { names, steps, protected: Set.of(protected) }
-}
-
-// A comment begins only at the start of a word, so that "db#1" can't pass for db.
-fn words_before_comment(line: Str) -> List<Str> {
-  var words = List<Str>()
-  for word in line.words() {
-    if word.starts_with("#") { break }
-    words.push(word)
-  }
-
-  words
-}
-
-// A script needs one if it has no investigation, or has a request below its last.
-fn needs_final_investigation(steps: [Step]) -> Bool {
-  last = steps.last_where(step => step.action is :request(_, _, _) | :investigate(_) | :resolve(_))
-  last?.action is none | some(:request(_, _, _))
-}
-
-// An editor may show such a line as two, and the second would pass for a comment or more helpers.
-fn has_inner_break(line: Str) -> Bool {
-  unicode.trim(line).char_list().any(char => {
-    char is '\r' | '\u{b}' | '\u{c}' | '\u{85}' | '\u{2028}' | '\u{2029}'
-  })
-}
-
-fn parse_action(first: Str, rest: [Str], edit names: Set<Text>) -> Action {
-  keyword = Keyword.from_name(first) else {
-    keywords = Keyword.all.map(each => each.name).join(", ")
-    fail Mistake { message: "\"{first}\" isn't one of {keywords}" }
-  }
-
-  match (keyword, rest) {
-    (:request, [waiter, count, "of", _, ..]) => parse_request(waiter, count, rest[3..], edit names)
-    (:grant, [helper, "to", waiter]) => {
-      :grant(identify(helper, edit names), identify(waiter, edit names), 0)
-    }
-    (:grant, [helper, "to", waiter, "delay", ticks]) => {
-      :grant(identify(helper, edit names), identify(waiter, edit names), parse_ticks(ticks))
-    }
-    (:investigate, []) => :investigate(none)
-    (:investigate, [initiator]) => :investigate(identify(initiator, edit names))
-    (:wait, []) => :wait(none)
-    (:wait, [ticks]) => :wait(parse_ticks(ticks))
-    (:cut | :heal, [one, other]) if one == other => {
-      refuse_stray(one)
-      fail Mistake { message: "a link joins two different processes" }
-    }
-    (:cut, [one, other]) => :cut(identify(one, edit names), identify(other, edit names))
-    (:heal, [one, other]) => :heal(identify(one, edit names), identify(other, edit names))
-    (:abort, [victim]) => :abort(identify(victim, edit names))
-    (:resolve, []) => :resolve(none)
-    (:resolve, [initiator]) => :resolve(identify(initiator, edit names))
-    (:protect, [_, ..]) => {
-      for name in rest { check_name(name) }
-      :protect(rest.map(name => copy name))
-    }
-    else => fail Mistake { message: "expected {keyword.form}" }
-  }
-}
-
-fn parse_request(
-  waiter_name: Str,
-  count: Str,
-  helper_names: [Str],
-  edit names: Set<Text>,
-) -> Action {
-  waiter = identify(waiter_name, edit names)
-  var helpers = Set<ProcessId>()
-  for name in helper_names {
-    if not helpers.add(identify(name, edit names)) {
-      fail Mistake { message: "{name} is listed twice, but a helper counts once" }
-    }
-  }
-
-  if count.to_int() is some(needed) and 1 <= needed <= helpers.size {
-    return :request(waiter, needed, helpers)
-  }
-
-  fail Mistake { message: "the count has to be from 1 to {helpers.size}, the number of helpers" }
-}
-
-fn parse_ticks(word: Str) -> Ticks {
-  if word.to_int() is some(ticks) and ticks >= 0 { return ticks }
-  fail Mistake { message: "\"{word}\" isn't a number of ticks" }
-}
-
-// A name gets its id where it first appears.
-fn identify(name: Str, edit names: Set<Text>) -> ProcessId {
-  if names.position(name) is some(known) { return ProcessId(known) }
-  check_name(name)
-  names.add(name)
-  ProcessId(names.size - 1)
-}
-
-// Most punctuation is refused, so that "b, c" can't quietly create a running process called "b,".
-fn check_name(name: Str) {
-  refuse_stray(name)
-  if not name.char_list().all(is_name_char) {
-    fail Mistake { message: "\"{name}\" isn't a name: use letters, digits, _, - and ." }
-  }
-}
-
-// In "b or c" or "b -- a remark", such a word would be a running helper, and could hide a deadlock.
-fn refuse_stray(word: Str) {
-  if word.lower_ascii() is "and" | "or" | "of" | "delay"
-      or word.bytes.all(byte => byte is '_' | '-' | '.') {
-    fail Mistake { message: "\"{word}\" can't be a name" }
-  }
-}
-
-fn is_name_char(char: Char) -> Bool {
-  unicode.is_letter(char) or char is '0'..='9' | '_' | '-' | '.'
-}

@@ -3,6 +3,7 @@ import ./testing/cast { as_numbers, as_stuck }
 import ./testing/model { Stuck, Wait }
 import ./network { Percent }
 import ./node { Message }
+import ./parser
 import ./script { Action }
 import ./tally { Probe }
 
@@ -328,7 +329,7 @@ test "the verdicts of a random history match the model, from any seed" (
 }
 
 fn refusal(text: Str) -> Text? {
-  _ = run(script.parse(text), Conditions {}) catch error {
+  _ = run(parser.parse(text), Conditions {}) catch error {
     return "{error.line_number}: {error.message}"
   }
 
