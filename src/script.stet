@@ -32,33 +32,4 @@ pub spec fn Script.is_requested(self, id: ProcessId) -> Bool {
   }
 }
 
-// The waiters and helpers of all its requests.
-pub fn Script.requested(self) -> Set<ProcessId> {
-  claim every id: ProcessId { result.has(id) == @is_requested(id) }
-
-  var requested = Set<ProcessId>()
-  for step in @steps {
-    :request(waiter, _, helpers) = step.action else continue
-    requested.add(waiter)
-    requested.add_all(helpers)
-  }
-
-  requested
-}
-
-// The action's first name that no request has, which is taken for a typo. A grant is left out,
-// since it's refused unless its own waiter has asked its helper.
-pub fn Script.first_unknown(self, action: Action, requested: Set<ProcessId>) -> Text? {
-  subjects: List<ProcessId> = match action {
-    :investigate(some(id)) | :resolve(some(id)) | :abort(id) => [id]
-    :cut(one, other) | :heal(one, other) => [one, other]
-    :protect(names) => {
-      return names.first_where(name => not (@id(name) is some(id) and requested.has(id)))
-    }
-    :investigate(none) | :resolve(none) | :request(_, _, _) | :grant(_, _, _) | :wait(_) => []
-  }
-
-  @name(try subjects.first_where(id => not requested.has(id)))
-}
-
 pub data ScriptError { line_number: Size, message: Text }

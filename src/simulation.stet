@@ -7,6 +7,7 @@ import ./node { InvestigationId, Node, Packet }
 import ./participant { Verdict }
 import ./request { ProcessId, RequestNumber }
 import ./script { Script, ScriptError, Step }
+import ./unknown_names
 
 pub type Conclusion = verdict(Verdict) | no_verdict(unheard_from: Set<ProcessId>, cuts: Set<Link>)
 
@@ -36,10 +37,10 @@ pub fn run(script: Script, conditions: Conditions) -> Run {
     }
   }
 
-  requested = script.requested()
+  requested = unknown_names.requested_in(script)
   var simulation = Simulation(script.names.size, script.protected, conditions)
   for step in script.steps {
-    if script.first_unknown(step.action, requested) is some(unknown) {
+    if unknown_names.first_in(step.action, script, requested) is some(unknown) {
       fail ScriptError { line_number: step.line_number, message: "no request names {unknown}" }
     }
 
