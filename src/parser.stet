@@ -1,6 +1,7 @@
 // Reads the lines of a script. README.md describes the language.
 import unicode
 import ./agenda { Ticks }
+import ./names { is_stray, objection_to }
 import ./request { ProcessId }
 import ./script { Action, Script, ScriptError, Step }
 
@@ -77,7 +78,7 @@ fn needs_final_investigation(steps: [Step]) -> Bool {
 
 // An editor may show such a line as two, and the second would pass for a comment or more helpers.
 fn has_inner_break(line: Str) -> Bool {
-  unicode.trim(line).char_list().any(char => {
+  unicode.trim(line).chars.any(char => {
     char is '\r' | '\u{b}' | '\u{c}' | '\u{85}' | '\u{2028}' | '\u{2029}'
   })
 }
@@ -100,8 +101,8 @@ fn parse_action(first: Str, rest: [Str], edit names: Set<Text>) -> Action {
     (:investigate, [initiator]) => :investigate(identify(initiator, edit names))
     (:wait, []) => :wait(none)
     (:wait, [ticks]) => :wait(parse_ticks(ticks))
-    (:cut | :heal, [one, other]) if one == other => {
-      refuse_stray(one)
+    // "cut or or" is left to the next arms, since the stray word is the likelier mistake.
+    (:cut | :heal, [one, other]) if one == other and not is_stray(one) => {
       fail Mistake { message: "a link joins two different processes" }
     }
     (:cut, [one, other]) => :cut(identify(one, edit names), identify(other, edit names))
@@ -109,10 +110,7 @@ fn parse_action(first: Str, rest: [Str], edit names: Set<Text>) -> Action {
     (:abort, [victim]) => :abort(identify(victim, edit names))
     (:resolve, []) => :resolve(none)
     (:resolve, [initiator]) => :resolve(identify(initiator, edit names))
-    (:protect, [_, ..]) => {
-      for name in rest { check_name(name) }
-      :protect(rest.map(name => copy name))
-    }
+    (:protect, [_, ..]) => :protect(rest.map(parse_name))
     else => fail Mistake { message: "expected {keyword.form}" }
   }
 }
@@ -144,29 +142,13 @@ fn parse_ticks(word: Str) -> Ticks {
 }
 
 // A name gets its id where it first appears.
-fn identify(name: Str, edit names: Set<Text>) -> ProcessId {
-  if names.position(name) is some(known) { return ProcessId(known) }
-  check_name(name)
-  names.add(name)
+fn identify(word: Str, edit names: Set<Text>) -> ProcessId {
+  if names.position(word) is some(known) { return ProcessId(known) }
+  names.add(parse_name(word))
   ProcessId(names.size - 1)
 }
 
-// Most punctuation is refused, so that "b, c" can't quietly create a running process called "b,".
-fn check_name(name: Str) {
-  refuse_stray(name)
-  if not name.char_list().all(is_name_char) {
-    fail Mistake { message: "\"{name}\" isn't a name: use letters, digits, _, - and ." }
-  }
-}
-
-// In "b or c" or "b -- a remark", such a word would be a running helper, and could hide a deadlock.
-fn refuse_stray(word: Str) {
-  if word.lower_ascii() is "and" | "or" | "of" | "delay"
-      or word.bytes.all(byte => byte is '_' | '-' | '.') {
-    fail Mistake { message: "\"{word}\" can't be a name" }
-  }
-}
-
-fn is_name_char(char: Char) -> Bool {
-  unicode.is_letter(char) or char is '0'..='9' | '_' | '-' | '.'
+fn parse_name(word: Str) -> Text {
+  if objection_to(word) is some(message) { fail Mistake { message } }
+  word
 }
