@@ -71,6 +71,13 @@ fn Refusal.explain(self, script: Script) -> Text {
   }
 }
 
+// An investigation that the script has begun.
+type Investigation {
+  id: InvestigationId,
+  line_number: Size,
+  resolution: Explanation? = none,  // Only a `resolve` has one.
+}
+
 type Simulation {
   nodes: List<Node>,
   monitor: ProcessId,
@@ -78,9 +85,8 @@ type Simulation {
   protected: Set<ProcessId>,
   // For each waiter and helper, the request that a `grant` line answers.
   latest_requests: Map<(ProcessId, ProcessId), RequestNumber> = Map(),
-  line_numbers: Map<InvestigationId, Size> = Map(),
+  investigations: List<Investigation> = [],  // In script order.
   finished_count: Size = 0,  // The first so many investigations are known to have their verdicts.
-  resolutions: Map<InvestigationId, Explanation> = Map(),
 }
 
 fn Simulation.new(
@@ -107,7 +113,7 @@ fn Simulation.perform(edit self, step: Step) {
   match step.action {
     :request(waiter, needed, helpers) => @request(waiter, needed, helpers)
     :grant(helper, waiter, delay) => @grant(helper, waiter, delay)
-    :investigate(initiator) => { _ = @investigate(initiator else @monitor, step.line_number) }
+    :investigate(initiator) => @investigate(initiator else @monitor, step.line_number)
     :wait(ticks) => @wait(ticks)
     :cut(one, other) => @network.cut(one, other)
     :heal(one, other) => @network.heal(one, other)
@@ -136,20 +142,20 @@ fn Simulation.grant(edit self, helper: ProcessId, waiter: ProcessId, delay: Tick
   @send(packets, delay)
 }
 
-fn Simulation.investigate(edit self, initiator: ProcessId, line_number: Size) -> InvestigationId {
-  (investigation, packets) = @node(initiator).investigate()
-  @line_numbers[investigation] = line_number
+fn Simulation.investigate(edit self, initiator: ProcessId, line_number: Size) {
+  (id, packets) = @node(initiator).investigate()
+  @investigations.push(Investigation { id, line_number })
   @send(packets)
-  investigation
 }
 
 fn Simulation.resolve(edit self, initiator: ProcessId, line_number: Size) {
-  investigation = @investigate(initiator, line_number)
+  at = @investigations.size
+  @investigate(initiator, line_number)
   @wait_for_verdicts()
-  verdict = @verdict(investigation) else panic("every verdict is in")
+  verdict = @verdict(@investigations[at].id) else panic("every verdict is in")
   resolution = Explanation(verdict, @protected)
   @abort(resolution.victims)
-  @resolutions[investigation] = resolution
+  @investigations[at].resolution = resolution
 }
 
 fn Simulation.abort(edit self, victims: [ProcessId]) {
@@ -169,12 +175,11 @@ fn Simulation.wait_until_running(edit self, id: ProcessId) {
 }
 
 fn Simulation.wait_for_verdicts(edit self) {
-  while @finished_count < @line_numbers.size {
-    investigation = @line_numbers.key_at(@finished_count)
-    if @verdict(investigation) is not none {
+  while @investigations.get(@finished_count) is some(investigation) {
+    if @verdict(investigation.id) is not none {
       @finished_count += 1
     } else if not @advance() {
-      fail Refusal.stalled(@line_numbers[investigation])
+      fail Refusal.stalled(@investigations[@finished_count].line_number)
     }
   }
 }
@@ -227,19 +232,19 @@ fn Simulation.holdups(self) -> Map<InvestigationId, Set<Link>> {
 // from messages.
 fn Simulation.outcomes(self) -> List<Outcome> {
   holdups = @holdups()
-  @line_numbers.map((investigation, line_number) => {
-    initiator = @node(investigation.initiator)
-    conclusion: Conclusion = match @verdict(investigation) {
+  @investigations.map(investigation => {
+    id = investigation.id
+    initiator = @node(id.initiator)
+    conclusion: Conclusion = match @verdict(id) {
       some(verdict) => :verdict(verdict)
-      none =>
-        :no_verdict(initiator.unheard_from(investigation), holdups.get(investigation) else Set())
+      none => :no_verdict(initiator.unheard_from(id), holdups.get(id) else Set())
     }
 
     Outcome {
-      line_number,
+      line_number: investigation.line_number,
       initiator: if initiator.id == @monitor { none } else { initiator.id },
       conclusion,
-      resolution: @resolutions.get(investigation),
+      resolution: investigation.resolution,
     }
   })
 }

@@ -37,7 +37,7 @@ fn Trial.new(process_count: Size, conditions: Conditions) -> Trial {
 
 // An investigation's line number is its position among them.
 fn Trial.perform(edit self, action: Action) {
-  @simulation.perform(Step { line_number: @simulation.line_numbers.size, action })
+  @simulation.perform(Step { line_number: @simulation.investigations.size, action })
 }
 
 fn Trial.is_cut(self, one: Int, other: Int) -> Bool {
@@ -128,7 +128,7 @@ fn Trial.abort(edit self, victim: Int) {
 fn Trial.resolve(edit self, initiator: ProcessId?) {
   @stuck_at_start.push(model.deadlocked(@waits))
   var twin = copy @simulation
-  twin.perform(Step { line_number: twin.line_numbers.size, action: :investigate(initiator) })
+  twin.perform(Step { line_number: twin.investigations.size, action: :investigate(initiator) })
   if not @attempt_after_verdicts(:resolve(initiator), twin) { return }
 
   outcome = @before_abort[@before_abort.size - 1]
@@ -192,7 +192,7 @@ fn Trial.check_verdicts(self) {
       expect found.lost.all(helper => stuck_now[id].lost.has(helper))
     }
 
-    investigation = @simulation.line_numbers.key_at(at)
+    investigation = @simulation.investigations[at].id
     for id, node in @simulation.nodes {
       participant = node.investigations.get(investigation) else continue
       expect participant.unanswered.is_empty()
@@ -233,7 +233,7 @@ fn Trial.settle(edit self) {
   }
 
   for at, outcome in @simulation.outcomes() {
-    investigation = @simulation.line_numbers.key_at(at)
+    investigation = @simulation.investigations[at].id
     probes = unanswered.get(investigation)?.keys() else []
     owing = probes.filter(probe => probe.from == investigation.initiator).map(probe => probe.to)
     expect match outcome.conclusion {
