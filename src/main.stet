@@ -3,10 +3,11 @@ import cli
 import io
 import system
 import ./network { Conditions, Percent }
+import ./outcome { Outcome, suggest_ways_out }
 import ./parser
 import ./report
 import ./script { ScriptError }
-import ./simulation { Outcome }
+import ./simulation
 
 // Names the deadlocked processes in a script of requests and grants. Exits with 0 for no deadlock,
 // 1 for a deadlock, 2 for an error and 3 for no verdict.
@@ -51,10 +52,11 @@ fn run(options: Options) -> Status {
     is_traced: options.trace,
   }
 
-  played = simulation.run(parsed, conditions)
+  var played = simulation.run(parsed, conditions)
+  if options.explain { suggest_ways_out(edit played.outcomes, parsed.protected) }
   io.with_stdout(add => {
     for entry in played.trace { add(report.describe_entry(entry, parsed)) }
-    for outcome in played.outcomes { add(report.describe(outcome, parsed, options.explain)) }
+    for outcome in played.outcomes { add(report.describe(outcome, parsed)) }
   })
 
   status_of(played.outcomes)

@@ -1,46 +1,35 @@
 // Puts the outcomes and the trace of a run into words.
-import ./explanation { Explanation }
+import ./cuts { Link }
 import ./network { TraceEntry }
 import ./node { Body, Packet }
+import ./outcome { Outcome, Remedy, RemedyKind }
+import ./participant { Verdict }
 import ./request { ProcessId }
 import ./script { Script }
-import ./simulation { Outcome }
 import ./tally { Finding, Purpose }
 
-// Processes are listed in the order that the script first names them.
-pub fn describe(outcome: Outcome, script: Script, should_explain: Bool) -> Text {
+pub fn describe(outcome: Outcome, script: Script) -> Text {
   scope = if outcome.initiator is some(id) { "by {script.name(id)}" } else { "of everyone" }
-  title = "investigation {scope} (line {outcome.line_number})"
-  match outcome.conclusion {
-    :verdict(verdict) if verdict.is_empty() => "{title}: no deadlock\n"
-    :verdict(verdict) => {
-      var text = "{title}: {verdict.size.with_noun("process", "processes")} deadlocked\n"
-      for id in verdict.keys().sorted() {
-        text.add("  {script.name(id)} {describe_finding(verdict[id])}\n")
-        if should_explain or outcome.resolution is not none {
-          text.add("    from {list_names(verdict[id].lost, script)}\n")
-        }
-      }
+  conclusion = match outcome.conclusion {
+    :verdict(verdict) if verdict.is_empty() => "no deadlock\n"
+    :verdict(verdict) => describe_deadlock(verdict, outcome.remedy, script)
+    :no_verdict(unheard_from, cuts) => describe_no_verdict(unheard_from, cuts, script)
+  }
 
-      if outcome.resolution is some(resolution) {
-        text.add(describe_explanation(resolution, "aborted:", script))
-      } else if should_explain {
-        explanation = Explanation(verdict, script.protected)
-        text.add(describe_explanation(explanation, "way out: abort", script))
-      }
+  "investigation {scope} (line {outcome.line_number}): {conclusion}"
+}
 
-      text
-    }
-    :no_verdict(unheard_from, cuts) => {
-      owing = list_names(unheard_from.keys(), script)
-      var text = "{title}: no verdict, as probes to {owing} are unanswered\n"
-      for link in cuts.keys().sorted_by(each => (each.low, each.high)) {
-        text.add("  the link between {script.name(link.low)} and {script.name(link.high)} is cut\n")
-      }
-
-      text
+fn describe_deadlock(verdict: Verdict, remedy: Remedy?, script: Script) -> Text {
+  var text = "{verdict.size.with_noun("process", "processes")} deadlocked\n"
+  for id in verdict.keys().sorted() {
+    text.add("  {script.name(id)} {describe_finding(verdict[id])}\n")
+    if remedy is not none {
+      text.add("    from {list_names(verdict[id].lost, script)}\n")
     }
   }
+
+  if remedy is some(found) { text.add(describe_remedy(found, script)) }
+  text
 }
 
 fn describe_finding(finding: Finding) -> Text {
@@ -48,17 +37,31 @@ fn describe_finding(finding: Finding) -> Text {
     + "it needs {finding.needed} of {finding.asked}, and {finding.lost.size} can never come"
 }
 
-fn describe_explanation(explanation: Explanation, victims_label: Str, script: Script) -> Text {
-  var text = explanation.cores.map(core => "  core: {list_names(core, script)}\n").join("")
-  text.add("  {victims_label} {list_names(explanation.victims, script)}\n")
-  protected = explanation.victims.filter(id => script.protected.has(id))
-  if not protected.is_empty() {
-    text.add("  despite protection: {list_names(protected, script)}\n")
+fn describe_remedy(remedy: Remedy, script: Script) -> Text {
+  var text = remedy.explanation.cores.map(core => "  core: {list_names(core, script)}\n").join("")
+  text.add("  {victims_label(remedy.kind)} {list_names(remedy.explanation.victims, script)}\n")
+  if not remedy.protected_victims.is_empty() {
+    text.add("  despite protection: {list_names(remedy.protected_victims, script)}\n")
   }
 
   text
 }
 
+table victims_label(kind: RemedyKind) -> Str {
+  :resolution => "aborted:"
+  :way_out    => "way out: abort"
+}
+
+fn describe_no_verdict(unheard_from: Set<ProcessId>, cuts: Set<Link>, script: Script) -> Text {
+  var text = "no verdict, as probes to {list_names(unheard_from.keys(), script)} are unanswered\n"
+  for link in cuts.keys().sorted_by(each => (each.low, each.high)) {
+    text.add("  the link between {script.name(link.low)} and {script.name(link.high)} is cut\n")
+  }
+
+  text
+}
+
+// Processes are listed in the order that the script first names them.
 fn list_names(ids: [ProcessId], script: Script) -> Text {
   ids.sorted().map(id => script.name(id)).join(", ")
 }

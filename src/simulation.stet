@@ -1,22 +1,13 @@
 // Plays a script on a node for each process, joined by the simulated network.
 import ./agenda { Ticks, Time }
 import ./cuts { Link }
-import ./explanation { Explanation }
 import ./network { Conditions, Network, TraceEntry }
 import ./node { InvestigationId, Node, Packet }
+import ./outcome { Conclusion, Outcome, Remedy }
 import ./participant { Verdict }
 import ./request { ProcessId, RequestNumber }
 import ./script { Script, ScriptError, Step }
 import ./unknown_names
-
-pub type Conclusion = verdict(Verdict) | no_verdict(unheard_from: Set<ProcessId>, cuts: Set<Link>)
-
-pub data Outcome {
-  line_number: Size,
-  initiator: ProcessId?,  // This is none if the investigation covers every process.
-  conclusion: Conclusion,
-  resolution: Explanation?,  // Only a `resolve` has one, and its victims were aborted.
-}
 
 pub data Run { outcomes: List<Outcome>, trace: List<TraceEntry> }
 
@@ -75,7 +66,7 @@ fn Refusal.explain(self, script: Script) -> Text {
 type Investigation {
   id: InvestigationId,
   line_number: Size,
-  resolution: Explanation? = none,  // Only a `resolve` has one.
+  resolution: Remedy? = none,  // Only a `resolve` has one.
 }
 
 type Simulation {
@@ -153,8 +144,8 @@ fn Simulation.resolve(edit self, initiator: ProcessId, line_number: Size) {
   @investigate(initiator, line_number)
   @wait_for_verdicts()
   verdict = @verdict(@investigations[at].id) else panic("every verdict is in")
-  resolution = Explanation(verdict, @protected)
-  @abort(resolution.victims)
+  resolution = Remedy(:resolution, verdict, @protected)
+  @abort(resolution.explanation.victims)
   @investigations[at].resolution = resolution
 }
 
@@ -244,7 +235,7 @@ fn Simulation.outcomes(self) -> List<Outcome> {
       line_number: investigation.line_number,
       initiator: if initiator.id == @monitor { none } else { initiator.id },
       conclusion,
-      resolution: investigation.resolution,
+      remedy: investigation.resolution,
     }
   })
 }

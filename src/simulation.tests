@@ -134,7 +134,7 @@ fn Trial.resolve(edit self, initiator: ProcessId?) {
   outcome = @before_abort[@before_abort.size - 1]
   :verdict(verdict) = outcome.conclusion else panic("no verdict")
   named = as_stuck(verdict)
-  victims = as_numbers(outcome.resolution?.victims else panic("no resolution"))
+  victims = as_numbers(outcome.remedy?.explanation.victims else panic("no resolution"))
   expect victims == model.victims(@waits, named, @protected)
   expect model.frees_all(@waits, named, victims)
   for victim in victims { @waits[victim] = Wait {} }
