@@ -53,7 +53,7 @@ fn run(options: Options) -> Status {
   }
 
   var played = simulation.run(parsed, conditions)
-  if options.explain { suggest_ways_out(edit played.outcomes, parsed.protected) }
+  if options.explain { suggest_ways_out(edit played.outcomes, parsed.protected()) }
   io.with_stdout(add => {
     for entry in played.trace { add(report.describe_entry(entry, parsed)) }
     for outcome in played.outcomes { add(report.describe(outcome, parsed)) }

@@ -32,7 +32,7 @@ spec fn investigates_every_request(steps: [Step]) -> Bool {
 pub fn parse(text: Str) -> Script {
   claim if succeeds { investigates_every_request(result.steps) }
 
-  var names = Set<Text>(), steps = List<Step>(), protected_names = List<Text>()
+  var names = Set<Text>(), steps = List<Step>()
   lines = text.lines()
   for index, line in lines {
     line_number = index + 1
@@ -46,7 +46,6 @@ pub fn parse(text: Str) -> Script {
       fail ScriptError { line_number, message: mistake.message }
     }
 
-    if action is :protect(listed) { protected_names.extend(listed) }
     steps.push(Step { line_number, action })
   }
 
@@ -54,9 +53,7 @@ pub fn parse(text: Str) -> Script {
     steps.push(Step { line_number: lines.size + 1, action: :investigate(none) })
   }
 
-  // A name that has no id is refused when its line is played, after any error above it.
-  protected = protected_names.filter_map(name => ProcessId(try names.position(name)))
-  Script { names, steps, protected: Set.of(protected) }
+  Script { names, steps }
 }
 
 // A comment begins only at the start of a word, so that "db#1" can't pass for db.

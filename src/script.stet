@@ -16,15 +16,22 @@ pub type Action =
 pub data Step { line_number: Size, action: Action }
 
 // A process's id is the position of its name.
-pub data Script {
-  names: Set<Text> = Set(),
-  steps: List<Step> = [],
-  protected: Set<ProcessId> = Set(),  // From all its `protect` lines, wherever they stand.
-}
+pub data Script { names: Set<Text> = Set(), steps: List<Step> = [] }
 
 pub fn Script.name(self, id: ProcessId) -> Str { @names.key_at(Int(id)) }
 
 pub fn Script.id(self, name: Str) -> ProcessId? { ProcessId(try @names.position(name)) }
+
+// The processes in all its `protect` lines, wherever those stand. A name that has no id is left
+// out here, and is refused when its line is played, after any error above it.
+pub fn Script.protected(self) -> Set<ProcessId> {
+  var protected = Set<ProcessId>()
+  for step in @steps {
+    if step.action is :protect(names) { protected.extend(names.filter_map(name => @id(name))) }
+  }
+
+  protected
+}
 
 pub spec fn Script.is_requested(self, id: ProcessId) -> Bool {
   any step in @steps {

@@ -29,7 +29,7 @@ pub fn run(script: Script, conditions: Conditions) -> Run {
   }
 
   requested = unknown_names.requested_in(script)
-  var simulation = Simulation(script.names.size, script.protected, conditions)
+  var simulation = Simulation(script.names.size, script.protected(), conditions)
   for step in script.steps {
     if unknown_names.first_in(step.action, script, requested) is some(unknown) {
       fail ScriptError { line_number: step.line_number, message: "no request names {unknown}" }
