@@ -1,9 +1,9 @@
 import random { Rng }
 import ./testing/cast { as_numbers, as_stuck }
+import ./testing/errors { error_of }
 import ./testing/model { Stuck, Wait }
 import ./network { Percent }
 import ./node { Message }
-import ./parser
 import ./script { Action }
 import ./tally { Probe }
 
@@ -328,73 +328,65 @@ test "the verdicts of a random history match the model, from any seed" (
   }
 }
 
-fn refusal(text: Str) -> Text? {
-  _ = run(parser.parse(text), Conditions {}) catch error {
-    return "{error.line_number}: {error.message}"
-  }
-
-  none
-}
-
 test "a step waits for what's in transit, and is refused if that isn't enough" {
-  expect refusal("request a 1 of b\ngrant b to a delay 9000\nrequest a 1 of b") is none
-  expect refusal("request a 2 of b c\ngrant b to a\ngrant b to a\nrequest a 1 of b")
+  expect error_of("request a 1 of b\ngrant b to a delay 9000\nrequest a 1 of b") is none
+  expect error_of("request a 2 of b c\ngrant b to a\ngrant b to a\nrequest a 1 of b")
     == "4: a is still waiting for grants, so it can't request or grant"
-  expect refusal("request a 1 of b\nrequest b 1 of c\ngrant b to a")
+  expect error_of("request a 1 of b\nrequest b 1 of c\ngrant b to a")
     == "3: b is still waiting for grants, so it can't request or grant"
-  expect refusal("request a 1 of b\ngrant c to a") == "2: a hasn't asked c"
-  expect refusal("cut a b\nrequest a 1 of b\ngrant b to a") == "3: a's request can't reach b"
+  expect error_of("request a 1 of b\ngrant c to a") == "2: a hasn't asked c"
+  expect error_of("cut a b\nrequest a 1 of b\ngrant b to a") == "3: a's request can't reach b"
 }
 
 test "a grant keeps its own errors, and the first line that's refused is the one reported" {
-  expect refusal("request a 1 of b\ngrant b to c") == "2: c hasn't asked b"
-  expect refusal("request a 1 of b\ngrant c to a\ninvestigate c") == "2: a hasn't asked c"
-  expect refusal("request a 1 of b\ninvestigate c\ngrant c to a") == "2: no request names c"
-  expect refusal("cut a b\nrequest a 1 of b\nheal a B\ngrant b to a") == "3: no request names B"
+  expect error_of("request a 1 of b\ngrant b to c") == "2: c hasn't asked b"
+  expect error_of("request a 1 of b\ngrant c to a\ninvestigate c") == "2: a hasn't asked c"
+  expect error_of("request a 1 of b\ninvestigate c\ngrant c to a") == "2: no request names c"
+  expect error_of("cut a b\nrequest a 1 of b\nheal a B\ngrant b to a") == "3: no request names B"
 }
 
 test "an abort waits for verdicts, even for a running process, but its name is checked first" {
   stalled = "request a 1 of b\ncut a b\ninvestigate b\ninvestigate a\ninvestigate\n"
-  expect refusal("{stalled}abort b") == "6: the investigation on line 4 can't finish"
-  expect refusal("{stalled}abort c") == "6: no request names c"
-  expect refusal("{stalled}abort a\nabort c") == "6: the investigation on line 4 can't finish"
-  expect refusal("{stalled}heal a b\nabort a") is none
+  expect error_of("{stalled}abort b") == "6: the investigation on line 4 can't finish"
+  expect error_of("{stalled}abort c") == "6: no request names c"
+  expect error_of("{stalled}abort a\nabort c") == "6: the investigation on line 4 can't finish"
+  expect error_of("{stalled}heal a b\nabort a") is none
 }
 
 test "an abandoned request can be granted, once it has arrived" {
-  expect refusal("request a 1 of b\nabort a\ngrant b to a") is none
-  expect refusal("cut a b\nrequest a 1 of b\nabort a\ngrant b to a")
+  expect error_of("request a 1 of b\nabort a\ngrant b to a") is none
+  expect error_of("cut a b\nrequest a 1 of b\nabort a\ngrant b to a")
     == "4: a's request can't reach b"
 }
 
 test "a resolve waits for earlier verdicts and for its own" {
   cut = "request a 1 of b\ncut a b\n"
-  expect refusal("{cut}resolve a") == "3: the investigation on line 3 can't finish"
-  expect refusal("{cut}investigate a\nresolve {each("", "a", "b")}")
+  expect error_of("{cut}resolve a") == "3: the investigation on line 3 can't finish"
+  expect error_of("{cut}investigate a\nresolve {each("", "a", "b")}")
     == "4: the investigation on line 3 can't finish"
-  expect refusal("{cut}investigate a\nresolve c") == "4: no request names c"
-  expect refusal("{cut}resolve b") is none
+  expect error_of("{cut}investigate a\nresolve c") == "4: no request names c"
+  expect error_of("{cut}resolve b") is none
 }
 
 test "those that a resolve spares still need real grants" {
   resolved = "request a 1 of b\nrequest b 1 of a\nresolve\n"
-  expect refusal("{resolved}request a 1 of b")
+  expect error_of("{resolved}request a 1 of b")
     == "4: a is still waiting for grants, so it can't request or grant"
-  expect refusal("{resolved}grant b to a\nrequest a 1 of b") is none
+  expect error_of("{resolved}grant b to a\nrequest a 1 of b") is none
 }
 
 test "a protect line's names are checked in its turn, as a cut's are" {
   keyword = each("cut", "protect")
-  expect refusal("{keyword} b a\nrequest a 1 of b") is none
-  expect refusal("request a 1 of b\ngrant c to a\n{keyword} a c") == "2: a hasn't asked c"
-  expect refusal("request a 1 of b\n{keyword} a c\ngrant c to a") == "2: no request names c"
-  expect refusal("request a 1 of b\n{keyword} d c\nabort c") == "2: no request names d"
-  expect refusal("{keyword} a c\nwait a bit") == "2: expected wait [TICKS]"
+  expect error_of("{keyword} b a\nrequest a 1 of b") is none
+  expect error_of("request a 1 of b\ngrant c to a\n{keyword} a c") == "2: a hasn't asked c"
+  expect error_of("request a 1 of b\n{keyword} a c\ngrant c to a") == "2: no request names c"
+  expect error_of("request a 1 of b\n{keyword} d c\nabort c") == "2: no request names d"
+  expect error_of("{keyword} a c\nwait a bit") == "2: expected wait [TICKS]"
 }
 
 test "a heal that's followed at once by a cut releases nothing, unless a wait is between them" {
   healed = "request a 1 of b\nwait\ncut a b\ngrant b to a\nheal a b\n"
-  expect refusal("{healed}cut a b\nrequest a 1 of c")
+  expect error_of("{healed}cut a b\nrequest a 1 of c")
     == "7: a is still waiting for grants, so it can't request or grant"
-  expect refusal("{healed}{each("wait", "wait 0", "wait 1")}\ncut a b\nrequest a 1 of c") is none
+  expect error_of("{healed}{each("wait", "wait 0", "wait 1")}\ncut a b\nrequest a 1 of c") is none
 }

@@ -1,9 +1,6 @@
 // Which names a script may use. What's expected is worked out from the script's words alone.
 import random { Rng }
-import ./network { Conditions }
-import ./parser
-import ./script { ScriptError }
-import ./simulation
+import ./testing/errors { error_of }
 
 const names: List<Text> = ["web", "Web", "db", "db2", "everyone", "to", "1"]
 
@@ -40,22 +37,15 @@ fn is_requested(name: Str, lines: [Text]) -> Bool {
   })
 }
 
-fn expected_error(lines: [Text]) -> ScriptError? {
+fn expected_error(lines: [Text]) -> Text? {
   for index, line in lines {
     words = line.words().list()
     if words[0] is "request" | "#" { continue }
     for name in words[1..] {
-      if not is_requested(name, lines) {
-        return ScriptError { line_number: index + 1, message: "no request names {name}" }
-      }
+      if not is_requested(name, lines) { return "{index + 1}: no request names {name}" }
     }
   }
 
-  none
-}
-
-fn error_of(lines: [Text]) -> ScriptError? {
-  _ = simulation.run(parser.parse(lines.join("\n")), Conditions {}) catch error { return error }
   none
 }
 
@@ -64,7 +54,7 @@ test "a script is refused just when it uses a name that no request has, at the f
   var rng = random.new(1), refused_count = 0
   for _ in 0..3000 {
     lines = draw_lines(edit rng, has_aborts)
-    error = error_of(lines)
+    error = error_of(lines.join("\n"))
     expect (lines, error) == (lines, expected_error(lines))
     if error is not none { refused_count += 1 }
   }

@@ -2,11 +2,12 @@
 import server/scenarios { run_command }
 import ../network { Percent }
 import ../testing/command { with_tool }
+import ../testing/drawing
 import ../testing/holdups
 
 // Returns how many links each "no verdict" listed.
 fn check_holdups(seed: Int, loss: Percent, repeat: Percent) -> List<Int> {
-  lines = holdups.draw_lines(seed)
+  lines = drawing.draw_lines(seed)
   options = "--trace --seed {seed} --loss {loss} --repeat {repeat}"
   result = run_command(options, input: lines.join("\n"))
   expect result.stderr == ""

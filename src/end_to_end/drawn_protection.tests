@@ -2,13 +2,13 @@
 import random
 import server/scenarios { run_command }
 import ../testing/command { with_tool }
-import ../testing/holdups
+import ../testing/drawing
 import ../testing/standstill { Standstill }
 
 // Returns whether protection changed a way out. Blank lines stand in for it, to keep line numbers.
 fn check_protection(seed: Int) -> Bool {
   var rng = random.stream(seed, 1), plain = Standstill(seed).lines
-  names = holdups.names.filter(name => plain.any(line => line.words().has(name)))
+  names = drawing.names.filter(name => plain.any(line => line.words().has(name)))
   for _ in 0..3 { plain.insert(rng.between(0, plain.size), "") }
   protecting = plain.map(line => {
     if line.is_empty() { "protect {rng.sample(names, 2).join(" ")}" } else { copy line }
@@ -51,9 +51,9 @@ fn with_right_warnings(output: Str, protected_names: [Text]) -> Text {
 // Returns the output.
 fn check_warnings(seed: Int) -> Text {
   var rng = random.stream(seed, 1)
-  protected_count = rng.between(1, holdups.names.size)
-  protected_names = rng.sample(holdups.names, protected_count)
-  var lines = holdups.draw_lines(seed).filter(line => not line.starts_with("cut"))
+  protected_count = rng.between(1, drawing.names.size)
+  protected_names = rng.sample(drawing.names, protected_count)
+  var lines = drawing.draw_lines(seed).filter(line => not line.starts_with("cut"))
   for edit line in lines {
     if rng.chance(0.3) { line = line.replace("investigate", "resolve") }
   }

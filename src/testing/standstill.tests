@@ -1,7 +1,8 @@
 // A drawn script that comes to a standstill, often with links still cut, and what the command
 // should print for it. This uses nothing of the program's.
 import random { Rng }
-import ./holdups { names }
+import ./drawing { names }
+import ./holdups
 import ./model { Wait }
 
 pub type Standstill {
