@@ -1,6 +1,7 @@
 import random { Rng }
 import ./testing/cast { as_numbers, as_stuck }
 import ./testing/errors { error_of }
+import ./testing/links { Links }
 import ./testing/model { Stuck, Wait }
 import ./network { Percent }
 import ./node { Message }
@@ -14,7 +15,7 @@ type Trial {
   waits: List<Wait>,
   protected: List<Int>,
   asked: Set<(Int, Int)> = Set(),  // Each waiter, with each helper that it has ever asked.
-  cuts: Set<(Int, Int)> = Set(),
+  cuts: Links = Links(),
   stuck_at_start: List<Map<Int, Stuck>> = [],  // One for each investigation.
   before_abort: List<Outcome> = [],            // The outcomes as they stood at the latest abort.
 }
@@ -40,10 +41,6 @@ fn Trial.perform(edit self, action: Action) {
   @simulation.perform(Step { line_number: @simulation.investigations.size, action })
 }
 
-fn Trial.is_cut(self, one: Int, other: Int) -> Bool {
-  @cuts.has((one, other)) or @cuts.has((other, one))
-}
-
 // For a request or a grant that the model allows. Returns false if it's refused, which only a cut
 // can excuse.
 fn Trial.attempt(edit self, action: Action) -> Bool {
@@ -53,10 +50,10 @@ fn Trial.attempt(edit self, action: Action) -> Bool {
         wait = @waits[Int(id)]
         Wait {
           ..wait,
-          granted: wait.granted.filter(helper => not @is_cut(Int(id), helper)),
+          granted: wait.granted.filter(helper => not @cuts.has(Int(id), helper)),
         }.is_blocked()
       }
-      :request_lost(waiter, helper) => @is_cut(Int(waiter), Int(helper))
+      :request_lost(waiter, helper) => @cuts.has(Int(waiter), Int(helper))
       :never_asked(_, _) | :stalled(_) => false
     }
 
@@ -113,7 +110,7 @@ fn Trial.grant(edit self, helper: Int) {
   @waits[waiter].granted.push(helper)
 
   // This closes a circle that only the grant behind the cut can break.
-  if @is_cut(helper, waiter) and @rng.chance(0.5) { @ask(helper, 1, [waiter]) }
+  if @cuts.has(helper, waiter) and @rng.chance(0.5) { @ask(helper, 1, [waiter]) }
 }
 
 fn Trial.investigate(edit self, initiator: ProcessId?) {
@@ -162,14 +159,14 @@ fn Simulation.first_without_verdict(self) -> Int? {
 }
 
 fn Trial.cut_link(edit self, one: Int, other: Int) {
-  if not @is_cut(one, other) { @cuts.add((one, other)) }
+  @cuts.add(one, other)
   @perform(:cut(ProcessId(one), ProcessId(other)))
 }
 
 // The link may be whole already.
 fn Trial.heal_link(edit self) {
-  (one, other) = @rng.choice(@cuts.keys()) else (0, 1)
-  @cuts.swap_remove((one, other))
+  (one, other) = @rng.choice(@cuts.pairs.keys()) else (0, 1)
+  @cuts.remove(one, other)
   @perform(:heal(ProcessId(other), ProcessId(one)))
 }
 
@@ -219,7 +216,7 @@ fn Trial.settle(edit self) {
 
   var unanswered = Map<InvestigationId, Set<Probe>>(), holdups = Map<InvestigationId, Set<Link>>()
   for message, arrived in has_arrived {
-    expect arrived or @is_cut(Int(message.from), Int(message.to))
+    expect arrived or @cuts.has(Int(message.from), Int(message.to))
     :signal(investigation, signal) = message.body else continue
     if not arrived {
       holdups.get_or_insert(investigation, Set()).add(Link(message.from, message.to))
@@ -278,12 +275,12 @@ fn play_history(
     endings.add(:stalled)
   }
 
-  if trial.cuts.size > 1 { endings.add(:several_cuts) }
+  if trial.cuts.pairs.size > 1 { endings.add(:several_cuts) }
   if model.deadlocked(trial.waits_without_transit()) != stuck {
     endings.add(:grant_behind_cut_matters)
   }
 
-  while not trial.cuts.is_empty() {
+  while not trial.cuts.pairs.is_empty() {
     trial.heal_link()
     trial.settle()
   }

@@ -3,13 +3,14 @@
 import random { Rng }
 import ./drawing { names }
 import ./holdups
+import ./links { Links }
 import ./model { Wait }
 
 pub type Standstill {
   pub readonly lines: List<Text> = [],
   sent: List<Wait>,     // With every grant that was sent.
   arrived: List<Wait>,  // Without those that met a cut link.
-  cuts: Set<(Int, Int)> = Set(),
+  cuts: Links = Links(),
 }
 
 // Each process in turn grants some of the requests so far, and then may make its own. The script
@@ -63,7 +64,7 @@ fn Standstill.grant(edit self, helper: Int, waiter: Int, edit rng: Rng) {
 }
 
 fn Standstill.cut(edit self, one: Int, other: Int) {
-  @cuts.extend([(one, other), (other, one)])
+  @cuts.add(one, other)
   @lines.push("cut {names[one]} {names[other]}")
 }
 
@@ -89,7 +90,7 @@ fn Standstill.conclusion(self, initiator: Int?, trace_text: Str, is_explained: B
   // Probes go from each blocked process to its helpers, and from each deadlocked one to the
   // initiator.
   is_stalled = reached.any(id => everyone.any(helper => @is_cut_off(id, helper)))
-    or (initiator is some(first) and stuck.any((id, _) => @cuts.has((id, first))))
+    or (initiator is some(first) and stuck.any((id, _) => @cuts.has(id, first)))
   if is_stalled {
     name = if initiator is some(id) { copy names[id] } else { "(monitor)" }
     packets = holdups.packets_in(trace_text)
@@ -125,7 +126,7 @@ fn Standstill.is_cut_off(self, waiter: Int, helper: Int) -> Bool {
   wait.is_blocked()
     and wait.helpers.has(helper)
     and not wait.granted.has(helper)
-    and @cuts.has((waiter, helper))
+    and @cuts.has(waiter, helper)
 }
 
 fn owes_reply(name: Str, initiator: Str, packets: Set<Text>) -> Bool {
