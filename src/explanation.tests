@@ -1,6 +1,7 @@
 import random { Rng }
 import ./testing/cast { as_numbers }
-import ./testing/model { Wait, possible_waits }
+import ./testing/model { Wait }
+import ./testing/small_cases { ways_to_wait }
 
 // Reports come in any order, and so do the helpers in each.
 fn verdict_on(waits: [Wait], edit rng: Rng) -> Verdict {
@@ -46,23 +47,12 @@ fn check_protecting(protected: [Int], waits: [Wait], edit rng: Rng) {
 test "the explanation is right for every way that four processes can wait for each other" {
   set_time_limit(120s)
   var rng = random.new(1)
-  first = each(possible_waits([1, 2, 3]))
-  for second in possible_waits([0, 2, 3]) {
-    for third in possible_waits([0, 1, 3]) {
-      for fourth in possible_waits([0, 1, 2]) {
-        check_against_model([first, second, third, fourth], edit rng)
-      }
-    }
-  }
+  for waits in ways_to_wait(4, may_wait_for_self: false) { check_against_model(waits, edit rng) }
 }
 
 test "the explanation is right for three processes that may also wait for themselves" {
   var rng = random.new(2)
-  waits = possible_waits([0, 1, 2])
-  first = each(waits)
-  for second in waits {
-    for third in waits { check_against_model([first, second, third], edit rng) }
-  }
+  for waits in ways_to_wait(3, may_wait_for_self: true) { check_against_model(waits, edit rng) }
 }
 
 // Helpers are drawn from those nearby. The nearer they are, the more groups there tend to be.

@@ -1,6 +1,7 @@
 import random { Rng }
 import ./testing/cast { a, as_stuck, waiting }
-import ./testing/model { Wait, possible_waits }
+import ./testing/model { Wait }
+import ./testing/small_cases { ways_to_wait }
 
 // An investigation by the first process, where a test chooses what's delivered.
 type Bench { participants: List<Participant>, in_flight: List<Signal> }
@@ -42,23 +43,12 @@ fn check_against_model(waits: [Wait], edit rng: Rng) {
 
 test "the verdict is right for every way that four processes can wait for each other" {
   var rng = random.new(1)
-  first = each(possible_waits([1, 2, 3]))
-  for second in possible_waits([0, 2, 3]) {
-    for third in possible_waits([0, 1, 3]) {
-      for fourth in possible_waits([0, 1, 2]) {
-        check_against_model([first, second, third, fourth], edit rng)
-      }
-    }
-  }
+  for waits in ways_to_wait(4, may_wait_for_self: false) { check_against_model(waits, edit rng) }
 }
 
 test "the verdict is right for three processes that may also wait for themselves" {
   var rng = random.new(2)
-  waits = possible_waits([0, 1, 2])
-  first = each(waits)
-  for second in waits {
-    for third in waits { check_against_model([first, second, third], edit rng) }
-  }
+  for waits in ways_to_wait(3, may_wait_for_self: true) { check_against_model(waits, edit rng) }
 }
 
 test "whichever probe or reply is missing, there's no verdict until it comes" (seed: u32) {

@@ -91,18 +91,3 @@ pub fn victims(waits: [Wait], named: Map<Int, Stuck>, protected: [Int]) -> List<
 pub fn frees_all(waits: [Wait], named: Map<Int, Stuck>, aborted: [Int]) -> Bool {
   not deadlocked_without(waits, id => aborted.has(id)).any((id, _) => named.has(id))
 }
-
-// Every request that can be made of these helpers, and no request at all.
-pub fn possible_waits(candidates: [Int]) -> List<Wait> {
-  var waits: List<Wait> = [Wait {}]
-  for chosen in 1..(1 << candidates.size) {
-    var helpers = List<Int>()
-    for at, candidate in candidates {
-      if (chosen >> at) & 1 == 1 { helpers.push(candidate) }
-    }
-
-    for needed in 1..=helpers.size { waits.push(Wait { needed, helpers }) }
-  }
-
-  waits
-}
