@@ -43,7 +43,7 @@ pub spec fn can_gather(views: Views, running: [ProcessId], waiter: ProcessId) ->
 }
 
 // These processes could proceed in this order, each with the help of those before it.
-pub spec fn is_way_out(views: Views, order: [ProcessId]) -> Bool {
+pub spec fn can_proceed_in_order(views: Views, order: [ProcessId]) -> Bool {
   every at in 0..order.size { can_gather(views, order[..at], order[at]) }
 }
 
@@ -106,18 +106,18 @@ pub proof fn count_implied(
 }
 
 // The first member to proceed would have needed a grant from an earlier one.
-pub proof fn deadlock_has_no_way_out(
+pub proof fn deadlocked_never_proceed(
   views: Views,
   group: [ProcessId],
   order: [ProcessId],
   count: Int,
 ) {
-  require is_deadlock(views, group), is_way_out(views, order), 0 <= count <= order.size
+  require is_deadlock(views, group), can_proceed_in_order(views, order), 0 <= count <= order.size
   claim every at in 0..count { not group.has(order[at]) }
   decreases count
 
   if count > 0 {
-    deadlock_has_no_way_out(views, group, order, count - 1)
+    deadlocked_never_proceed(views, group, order, count - 1)
     waiter = order[count - 1]
     running = order[..count - 1]
 

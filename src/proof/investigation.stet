@@ -8,7 +8,7 @@ import ../process { View }
 import ../request { ProcessId }
 import ../tally { Finding, Probe, Purpose, Tally }
 import ./deadlock {
-  Views, awaits, is_deadlock, is_granted, is_short, is_update, is_wait_chain, is_way_out,
+  Views, awaits, can_proceed_in_order, is_deadlock, is_granted, is_short, is_update, is_wait_chain,
   keeps_grants, owed_by, pending,
 }
 import ./effect { Effect }
@@ -123,7 +123,7 @@ pub fn Investigation.verdict(self) -> Verdict? {
 
   // A process that could gather enough grants is never named.
   claim every order: List<ProcessId> {
-    if result is some(named) and is_way_out(@world.views, order) {
+    if result is some(named) and can_proceed_in_order(@world.views, order) {
       every id in order { not named.has(id) }
     }
   }
@@ -174,11 +174,11 @@ pub fn Investigation.verdict(self) -> Verdict? {
 
   prove is_deadlock(@world.views, verdict.keys())
   prove every order: List<ProcessId> {
-    if is_way_out(@world.views, order) {
+    if can_proceed_in_order(@world.views, order) {
       every id in order { not verdict.has(id) }
     }
   } by {
-    deadlock.deadlock_has_no_way_out(@world.views, verdict.keys(), order, order.size)
+    deadlock.deadlocked_never_proceed(@world.views, verdict.keys(), order, order.size)
   }
 
   prove every chain: List<ProcessId> {

@@ -69,7 +69,7 @@ proof fn verdict_is_true(views: Views, world: World, named: Verdict) {
   claim every id, finding in named { is_right(views, named.keys(), id, finding) }
   claim is_deadlock(views, named.keys())
   claim every order: List<ProcessId> {
-    if is_way_out(views, order) {
+    if can_proceed_in_order(views, order) {
       every id in order { not named.has(id) }
     }
   }
@@ -79,11 +79,11 @@ proof fn verdict_is_true(views: Views, world: World, named: Verdict) {
   }
 
   prove every order: List<ProcessId> {
-    if is_way_out(views, order) {
+    if can_proceed_in_order(views, order) {
       every id in order { not named.has(id) }
     }
   } by {
-    deadlock.deadlock_has_no_way_out(views, named.keys(), order, order.size)
+    deadlock.deadlocked_never_proceed(views, named.keys(), order, order.size)
   }
 }
 

@@ -15,7 +15,7 @@ import ./cluster {
   Cluster, Move, State, cause_of, is_about, is_faithful_step, is_step, messages_hold, part_of,
   receipts_hold, records_hold, views_are_current,
 }
-import ./deadlock { Views, awaits, is_deadlock, is_granted, is_way_out, owed_by, pending }
+import ./deadlock { Views, awaits, can_proceed_in_order, is_deadlock, is_granted, owed_by, pending }
 import ./investigation {
   Investigation, World, are_accounted_for, has_taken_effect, is_accounted_for, is_just_started,
   is_right, is_same_errand, is_unreached_update, reaches,
@@ -108,7 +108,7 @@ pub fn Watch.verdict(self) -> Verdict? {
 
   // Going by the processes as they are now, one that could gather enough grants is never named.
   claim every order: List<ProcessId> {
-    if result is some(named) and is_way_out(@cluster.state.views, order) {
+    if result is some(named) and can_proceed_in_order(@cluster.state.views, order) {
       every id in order { not named.has(id) }
     }
   }
