@@ -47,13 +47,6 @@ pub spec fn can_proceed_in_order(views: Views, order: [ProcessId]) -> Bool {
   every at in 0..order.size { can_gather(views, order[..at], order[at]) }
 }
 
-// Each of these processes is blocked, and waits for the next.
-pub spec fn is_wait_chain(views: Views, chain: [ProcessId]) -> Bool {
-  every at in 1..chain.size {
-    views.has(chain[at - 1]) and awaits(views[chain[at - 1]], chain[at])
-  }
-}
-
 pub spec fn awaits(view: View, helper: ProcessId) -> Bool {
   request = view.request
   request.asked - request.pending.size < request.needed and request.pending.has(helper)

@@ -8,8 +8,8 @@ import ../process { View }
 import ../request { ProcessId }
 import ../tally { Finding, Probe, Purpose, Tally }
 import ./deadlock {
-  Views, awaits, can_proceed_in_order, is_deadlock, is_granted, is_short, is_update, is_wait_chain,
-  keeps_grants, owed_by, pending,
+  Views, awaits, can_proceed_in_order, is_deadlock, is_granted, is_short, is_update, keeps_grants,
+  owed_by, pending,
 }
 import ./effect { Effect }
 
@@ -133,28 +133,18 @@ pub fn Investigation.verdict(self) -> Verdict? {
     every id, finding in named { is_right(@world.views, named.keys(), id, finding) }
   }
 
-  // Every deadlocked process that the initiator waits for, however indirectly, is named. So is the
-  // initiator, if it's deadlocked.
-  claim every group: List<ProcessId> {
-    every chain: List<ProcessId> {
-      if result is some(named)
-          and is_deadlock(@world.views, group)
-          and is_wait_chain(@world.views, chain)
-          and chain.first() == @world.initiator {
-        every id in chain { named.has(id) or not group.has(id) }
-      }
-    }
-  }
-
-  // In fact it names every deadlocked process that it reached, and reaches all that those wait for.
+  // It names every deadlocked process that it reached.
   claim every group: List<ProcessId> {
     if result is some(named) and @world.is_trapped(group) {
       every id in group { named.has(id) == @world.is_reached(id) }
     }
   }
 
+  // It reaches the initiator and all that a reached process waits for, and names nobody else.
   claim if result is some(named) {
-    @world.has_spread() and every id, _ in named { @world.is_reached(id) }
+    @world.is_reached(@world.initiator)
+      and @world.has_spread()
+      and every id, _ in named { @world.is_reached(id) }
   }
 
   proof probes_are_accounted_for(self)
@@ -179,14 +169,6 @@ pub fn Investigation.verdict(self) -> Verdict? {
     }
   } by {
     deadlock.deadlocked_never_proceed(@world.views, verdict.keys(), order, order.size)
-  }
-
-  prove every chain: List<ProcessId> {
-    if is_wait_chain(@world.views, chain) and chain.first() == @world.initiator {
-      every id in chain { @world.is_judged(id) }
-    }
-  } by {
-    chain_is_judged(@world, chain, chain.size)
   }
 
   verdict

@@ -19,10 +19,6 @@ spec fn World.is_free(self, id: ProcessId) -> Bool {
   @parts.has(id) and @parts[id].tally.request.is_met()
 }
 
-spec fn World.is_judged(self, id: ProcessId) -> Bool {
-  @is_reached(id) and (@is_named(id) or @is_free(id))
-}
-
 proof fn named_if_short(world: World, id: ProcessId) {
   require tallies_hold(world), world.is_finished()
   claim world.is_named(id) == (world.is_polled(id) and not world.is_free(id))
@@ -179,19 +175,4 @@ proof fn owed_grant_stays_pending(before: World, signal: Signal, after: World, h
   prove not before.sent.has(:probe(grant))
   prove not before.has_seen(grant)
   prove not after.has_seen(grant)
-}
-
-proof fn chain_is_judged(world: World, chain: [ProcessId], count: Int) {
-  require tallies_hold(world), world.is_finished(), 1 <= count <= chain.size
-  require is_wait_chain(world.views, chain), chain[0] == world.initiator
-  claim world.is_polled(chain[count - 1])
-  claim every at in 0..count { world.is_judged(chain[at]) }
-  decreases count
-
-  if count > 1 {
-    chain_is_judged(world, chain, count - 1)
-    poll_spreads(world, chain[count - 2], chain[count - 1])
-  }
-
-  named_if_short(world, chain[count - 1])
 }
