@@ -10,8 +10,8 @@ many replies each can never get. It can also say whom to abort, and try that rec
 
 ## Running it
 
-In a script, a process *requests* replies from its *helpers*, and is blocked until enough of them
-*grant* the request. An *investigation* looks for a deadlock.
+In a script, a *waiter* is a process that *requests* replies from its *helpers*. It's blocked until
+enough of them *grant* the request. An *investigation* looks for a deadlock.
 
     $ stet build -o tmp/anytwo
     $ cat examples/harmless-circle.txt
@@ -153,8 +153,8 @@ this comes from the investigation's reports, with no extra packets.
 ## Ending a deadlock
 
 An abort during an investigation could make it see a deadlock that never was, so an `abort` line
-first waits until every earlier investigation has its verdict. If some never can, the error gives
-the earliest:
+first waits until every earlier investigation has its verdict. It can't wait for a `heal` that's
+further down the script. If some can never finish, the error gives the earliest:
 
     anytwo: line 7: the investigation on line 6 can't finish
 
