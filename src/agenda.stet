@@ -7,7 +7,7 @@ pub type Time = i128  // This is wide enough to add up any script's Ticks.
 type Entry<T> { at: Time, order: Size, item: T }
 
 fn is_earlier<T>(one: Entry<T>, other: Entry<T>) -> Bool {
-  (one.at, one.order) < (other.at, other.order)
+  if one.at == other.at { one.order < other.order } else { one.at < other.at }
 }
 
 // The heap alone would do, but much of a run's time would go there. So items that are sure to be in

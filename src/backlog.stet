@@ -20,7 +20,7 @@ pub fn Backlog.push(edit self, message: Message, delayed_until: Time?) {
 }
 
 // Hands over each message whose delay hasn't ended, with the time when it will. The rest are due.
-pub fn Backlog.take_delayed(edit self, now: Time, handle: fn(Message, Time)) {
+pub fn Backlog.take_delayed(edit self, now: Time, handle: fn(take Message, Time)) {
   for delay in @delays {
     if delay.until <= now { continue }
     handle(@messages[delay.position].take() else panic("it has one delay"), delay.until)
